@@ -1,0 +1,47 @@
+fn first_digits(source: Source, count: Int) -> Text {
+  List.filled_by(count, at => "{source.digit(at)}").join("")
+}
+
+fn born(dates: [Str], order: DateOrder) -> Source {
+  of_birthdays(dates.filter_map(date => Date.parse(date)), order) else panic("no dates")
+}
+
+// This is Rabinowitz and Wagon's spigot, which gives four digits a round.
+fn computed_pi() -> Text {
+  var remainders = List.filled(1121, 2000), carry = 0, digits = ""
+  for round in 0..80 {
+    var sum = 0
+    for i in reverse 1..=1120 - 14 * round {
+      sum = sum * i + remainders[i] * 10_000
+      remainders[i] = sum % (2 * i - 1)
+      sum /= 2 * i - 1
+    }
+
+    digits.add((carry + sum / 10_000).zero_pad(4))
+    carry = sum % 10_000
+  }
+
+  digits
+}
+
+test "every digit of pi agrees with a calculation" {
+  expect first_digits(:pi, max_words) == computed_pi().first_bytes(max_words)
+}
+
+test "pi's first zero asks for ten letters" {
+  expect Source.pi.digit(32) == 0 and Source.pi.letters(32) == 10
+}
+
+test "a birthday is read in the chosen order, and goes round again" {
+  expect first_digits(born(["1990-07-25"], :day_first), 9) == "257199025"
+  expect first_digits(born(["1990-07-25"], :month_first), 9) == "725199072"
+  expect first_digits(born(["1990-07-25"], :year_first), 9) == "199007251"
+}
+
+test "several birthdays follow each other" {
+  source = born(["1990-07-25", "2004-10-03"], :day_first)
+  expect first_digits(source, 16) == "2571990310200425"
+  expect source.label() == "25.7.1990 & 3.10.2004"
+}
+
+expect of_birthdays([], :day_first) is none
