@@ -1,0 +1,95 @@
+// A word, and the tag that tells the grammar what it can do.
+import json { Json }
+
+// With nothing but these letters in it, a word's size is its count of letters.
+pub type Letters = Text where it.size > 0 and it.bytes.all(c => c is 'a'..='z' | 'A'..='Z')
+
+// What a verb agrees with: "I am", "it is" or "we are".
+pub type Person = i | one | many
+
+// "sing", "sings" and "sang".
+pub type Form = plain | third_person | past
+
+// What follows a verb: "I sleep", "I find it", "I sing" or "I sing it", and "I hope it rains".
+pub type Takes = nothing | object | maybe_object | maybe_clause
+
+pub type Tag =
+  | noun             // river
+  | plural           // rivers
+  | mass             // rain
+  | name             // Venus
+  | subject(Person)  // I, she, we
+  | object           // me
+  | pronoun(Person)  // it, you
+  | verb(Form, Takes)
+  | be(Person)  // am, is, are
+  | was
+  | plain_be
+  | modal      // could
+  | adjective  // quiet
+  | adverb     // softly
+  | setting    // tonight
+  | frequency  // never
+  | degree     // very
+  | negation   // not
+  | a
+  | an
+  | the          // the, my
+  | each         // each, another
+  | several      // these, seven
+  | preposition  // beneath
+  | of
+  | conjunction   // and
+  | subordinator  // because
+  | interjection  // alas
+  | how
+
+// This is all that the grammar sees of a word.
+pub data Kind { tag: Tag, takes_an: Bool }
+
+pub data Word { text: Letters, kind: Kind }
+pub Word is Json
+
+pub fn Word.new(take text: Letters, tag: Tag) -> Word {
+  takes_an = tag is :noun | :adjective and starts_with_vowel_sound(text)
+  Word { text, kind: Kind { tag, takes_an } }
+}
+
+fn starts_with_vowel_sound(text: Str) -> Bool {
+  if ["hour", "honest", "honor", "heir"].any(start => text.starts_with(start)) { return true }
+  like_you = [
+    "eu", "ewe", "unic", "unif", "unio", "uniq", "unit", "univ", "use", "usu", "uto", "uk",
+  ]
+  text[0] is 'a' | 'e' | 'i' | 'o' | 'u' and not like_you.any(start => text.starts_with(start))
+}
+
+// The parts of speech, as the tray groups and colors them.
+pub table Part | label: Str {
+  noun         | "Nouns"
+  verb         | "Verbs"
+  adjective    | "Adjectives"
+  adverb       | "Adverbs"
+  pronoun      | "Pronouns"
+  determiner   | "Determiners"
+  preposition  | "Prepositions"
+  conjunction  | "Conjunctions"
+  exclamation  | "Exclamations"
+}
+
+pub fn Word.part(self) -> Part {
+  match @kind.tag {
+    :noun | :plural | :mass | :name => :noun
+    :verb(_, _) | :be(_) | :was | :plain_be | :modal => :verb
+    :adjective => :adjective
+    :adverb | :setting | :frequency | :degree | :negation => :adverb
+    :subject(_) | :object | :pronoun(_) => :pronoun
+    :a | :an | :the | :each | :several => :determiner
+    :preposition | :of => :preposition
+    :conjunction | :subordinator => :conjunction
+    :interjection | :how => :exclamation
+  }
+}
+
+expect ["owl", "hour", "umbrella"].all(text => starts_with_vowel_sound(text))
+expect not ["house", "universe", "year"].any(text => starts_with_vowel_sound(text))
+expect ["", "don't", "café", "a b", "r2"].all(text => Letters.of(text) is none)
