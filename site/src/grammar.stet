@@ -34,10 +34,19 @@ pub fn State.can_end(self) -> Bool {
 
 pub fn is_sentence(words: [Word]) -> Bool { state_after(words) is some(state) and state.can_end() }
 
-// Returns none if no sentence begins with these words.
+// Returns none if one of the words can't follow those before it.
 pub fn state_after(words: [Word]) -> State? {
   last = words.last() else return State.start
   follow(try state_after(words[..words.size - 1]), last.kind)
+}
+
+// No later word can mend a beginning that the grammar has refused.
+pub proof fn beginnings_are_read(words: [Word], count: Int) {
+  claim if 0 <= count <= words.size and state_after(words) is not none {
+    state_after(words[..count]) is not none
+  }
+
+  if 0 <= count < words.size { beginnings_are_read(words[..words.size - 1], count) }
 }
 
 // Returns none if this kind of word can't come next.

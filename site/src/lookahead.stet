@@ -1,0 +1,136 @@
+// Looks ahead along the digits for a way to finish a sentence.
+import ./grammar { State, follow, is_sentence, state_after }
+import ./lexicon { Shelf }
+import ./words { Word }
+
+// A sentence that's being written. `placed` has its words and gaps so far, and `lengths` has a
+// length for every place that it could grow to fill.
+pub data Frame { placed: List<Word?>, lengths: List<Int> }
+
+pub fn Frame.word_at(self, at: Int) -> Word? {
+  if 0 <= at < @placed.size { @placed[at] } else { none }
+}
+
+// A word that's been placed has to stay, and any other has to come from the shelves.
+pub spec fn allows(frame: Frame, shelves: [Shelf], at: Int, word: Word) -> Bool {
+  0 <= at < frame.lengths.size
+    and word.text.size == frame.lengths[at]
+    and if frame.word_at(at) is some(placed) {
+      word == placed
+    } else {
+      any shelf in shelves { shelf.words.has(word) }
+    }
+}
+
+pub spec fn fits(frame: Frame, shelves: [Shelf], words: [Word]) -> Bool {
+  words.size <= frame.lengths.size
+    and every at in 0..words.size { allows(frame, shelves, at, words[at]) }
+}
+
+pub spec fn finishes(frame: Frame, shelves: [Shelf], words: [Word]) -> Bool {
+  fits(frame, shelves, words) and words.size >= frame.placed.size and is_sentence(words)
+}
+
+pub spec fn can_finish(frame: Frame, shelves: [Shelf]) -> Bool {
+  any words: List<Word> { finishes(frame, shelves, words) }
+}
+
+// A dead end has the place in the frame that no sentence gets past.
+pub type Outlook = sentence(List<Word>) | dead_end(at: Int)
+
+// One way to begin the sentence.
+type Route { words: List<Word>, state: State }
+  claim state_after(@words) == @state
+
+// Finds one of the shortest sentences that finish the frame. `variety` picks among words that
+// would do equally well.
+pub fn look_ahead(frame: Frame, shelves: [Shelf], variety: Size = 0) -> Outlook {
+  claim if result is :sentence(words) { finishes(frame, shelves, words) }
+  claim (result is :sentence(_)) == can_finish(frame, shelves)
+
+  var routes: List<Route> = [Route { words: [], state: :start }]
+  for at in 0..frame.lengths.size {
+    invariant every route in routes { route.words.size == at and fits(frame, shelves, route.words) }
+    invariant covers(routes, frame, shelves, at)
+    invariant every words: List<Word> {
+      if words.size <= at { not finishes(frame, shelves, words) }
+    }
+
+    routes = extend(routes, choices(frame, shelves, at, variety))
+    if routes.is_empty() {
+      prove every words: List<Word> { not finishes(frame, shelves, words) } by {
+        grammar.beginnings_are_read(words, at + 1)
+      }
+
+      return :dead_end(at)
+    }
+
+    if at + 1 < frame.placed.size { continue }
+    if routes.first_where(route => route.state.can_end()) is some(route) {
+      return :sentence(route.words)
+    }
+  }
+
+  :dead_end(frame.lengths.size - 1)
+}
+
+// One word of each kind that could stand at this place.
+fn choices(frame: Frame, shelves: [Shelf], at: Size, variety: Size) -> List<Word> {
+  require at < frame.lengths.size
+  claim every word in result { allows(frame, shelves, at, word) }
+  claim every word: Word {
+    if allows(frame, shelves, at, word) {
+      any choice in result { choice.kind == word.kind }
+    }
+  }
+
+  length = frame.lengths[at]
+  if frame.word_at(at) is some(word) {
+    return if word.text.size == length { [word] } else { [] }
+  }
+
+  shelves
+    .filter(shelf => shelf.length == length)
+    .map(shelf => shelf.words[(variety + at * 7) % shelf.words.size])
+}
+
+// Adds a word to each route in every way. Routes that reach the same state have the same future,
+// so only the first is kept, and there are never more routes than the grammar has states.
+fn extend(routes: [Route], words: [Word]) -> List<Route> {
+  claim every longer in result {
+    any route in routes {
+      any word in words { longer.words == route.words + [word] }
+    }
+  }
+
+  claim every route in routes {
+    every word in words {
+      if follow(route.state, word.kind) is some(state) { reaches(result, state) }
+    }
+  }
+
+  var extended = List<Route>()
+  for route in routes {
+    for word in words {
+      state = follow(route.state, word.kind) else continue
+      if not reaches(extended, state) {
+        extended.push(Route { words: route.words + [word], state })
+      }
+    }
+  }
+
+  extended
+}
+
+fn reaches(routes: [Route], state: State) -> Bool { routes.any(route => route.state == state) }
+
+// However the first `count` places are filled, one of the routes reaches the same state.
+spec fn covers(routes: [Route], frame: Frame, shelves: [Shelf], count: Int) -> Bool {
+  every words: List<Word> {
+    if words.size >= count
+        and fits(frame, shelves, words)
+        and state_after(words[..count]) is some(state) {
+      reaches(routes, state)
+    }
+  }
+}
