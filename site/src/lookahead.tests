@@ -1,4 +1,4 @@
-fn word(text: Str) -> Word { lexicon.look_up(text).last() else panic("not in the list") }
+import ./helpers { word }
 
 // An underscore stands for a gap.
 fn frame_of(text: Str, lengths: [Int]) -> Frame {

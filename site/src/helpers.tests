@@ -1,0 +1,22 @@
+import time { Date }
+import ./digits { Source }
+import ./lexicon
+import ./poem { Poem }
+import ./words { Word }
+
+// If a spelling is both a noun and a verb, this gives the verb.
+pub fn word(text: Str) -> Word { lexicon.look_up(text).last() else panic("not in the list") }
+
+pub fn poem_of(text: Str, source: Source = :pi) -> Poem {
+  var written = Poem(source)
+  for at, part in text.words().list() {
+    expect written.place(at, word(part.strip_suffix(".") else part))
+    if part.ends_with(".") { written.toggle_stop(at) }
+  }
+
+  written
+}
+
+pub fn birthday(date: Str) -> Source {
+  digits.of_birthdays([Date.parse(date) else panic("not a date")], :day_first) else panic("no date")
+}

@@ -1,0 +1,103 @@
+// A poem is a row of slots, one for each digit. An edit changes what's in a slot and never adds or
+// removes one in the middle, so no word can be shifted onto another digit.
+import json { Json }
+import ./digits { Source, max_words }
+import ./lookahead { Frame }
+import ./words { Word }
+
+// A slot with no word is a gap.
+pub data Slot { word: Word? = none, has_stop: Bool = false }
+
+pub type Poem { pub readonly source: Source, pub readonly slots: List<Slot> }
+  claim @slots.size <= max_words
+  // Every word has exactly as many letters as its digit asks for.
+  claim every at, slot in @slots {
+    if slot.word is some(word) { word.text.size == @source.letters(at) }
+  }
+
+pub Poem is Json
+
+pub fn Poem.new(take source: Source) -> Poem { Poem { source, slots: [] } }
+
+pub fn Poem.word_at(self, at: Int) -> Word? {
+  if 0 <= at < @slots.size { @slots[at].word } else { none }
+}
+
+pub fn Poem.has_stop(self, at: Int) -> Bool { 0 <= at < @slots.size and @slots[at].has_stop }
+
+pub fn Poem.word_count(self) -> Int { @slots.count(slot => slot.word is not none) }
+
+// Puts a word in a slot, or just after the last one. Returns false if it doesn't fit there.
+pub fn Poem.place(edit self, at: Int, word: Word) -> Bool {
+  claim result
+    == (0 <= at <= old @slots.size and at < max_words and word.text.size == @source.letters(at))
+  claim if result { @word_at(at) == word } else { identical(self, old self) }
+  claim keeps_other_words(old self, self, at)
+  claim every other: Int { @has_stop(other) == (old self).has_stop(other) }
+
+  if not (0 <= at <= @slots.size and at < max_words) { return false }
+  if word.text.size != @source.letters(at) { return false }
+  if at == @slots.size { @slots.push(Slot { word }) } else { @slots[at].word = word }
+  true
+}
+
+// Leaves a gap where the word was, unless no word comes after it.
+pub fn Poem.lift(edit self, at: Int) {
+  claim @word_at(at) is none
+  claim keeps_other_words(old self, self, at)
+
+  if not (0 <= at < @slots.size) { return }
+  @slots[at].word = none
+  last = @slots.find_last_where(slot => slot.word is not none)
+  @slots.truncate(if last is some(position) { position + 1 } else { 0 })
+}
+
+pub fn Poem.toggle_stop(edit self, at: Int) {
+  claim @source == old @source
+  claim every other: Int { @word_at(other) == (old self).word_at(other) }
+
+  if 0 <= at < @slots.size { @slots[at].has_stop = not @slots[at].has_stop }
+}
+
+spec fn keeps_other_words(before: Poem, after: Poem, at: Int) -> Bool {
+  after.source == before.source
+    and every other: Int { other == at or after.word_at(other) == before.word_at(other) }
+}
+
+// Where the sentence that `at` is in begins.
+pub fn Poem.sentence_start(self, at: Int) -> Int {
+  require 0 <= at <= @slots.size
+  claim 0 <= result <= at and (result == 0 or @has_stop(result - 1))
+  claim every other in result..at { not @has_stop(other) }
+
+  if @slots[..at].find_last_where(slot => slot.has_stop) is some(stop) { stop + 1 } else { 0 }
+}
+
+// The first place that the sentence can't reach, because of its full stop or the last digit.
+pub fn Poem.sentence_limit(self, at: Int) -> Int {
+  require 0 <= at <= @slots.size
+  claim result == max_words or (at < result <= @slots.size and @has_stop(result - 1))
+  claim every other in at..result - 1 { not @has_stop(other) }
+
+  if @slots[at..].find_where(slot => slot.has_stop) is some(stop) {
+    at + stop + 1
+  } else {
+    max_words
+  }
+}
+
+// The sentence that `at` is in, as the look-ahead sees it.
+pub fn Poem.frame(self, at: Int) -> Frame {
+  require 0 <= at <= @slots.size
+  spec first = @sentence_start(at)
+  claim result.lengths.size == @sentence_limit(at) - first
+  claim result.placed.size == min(@sentence_limit(at), @slots.size) - first
+  claim every i, length in result.lengths { length == @source.letters(first + i) }
+  claim every i, word in result.placed { word == @word_at(first + i) }
+
+  (start, limit) = (@sentence_start(at), @sentence_limit(at))
+  Frame {
+    placed: @slots[start..min(limit, @slots.size)].map(slot => slot.word),
+    lengths: List.filled_by(limit - start, i => Int(@source.letters(start + i))),
+  }
+}
