@@ -49,6 +49,16 @@ pub proof fn beginnings_are_read(words: [Word], count: Int) {
   if 0 <= count < words.size { beginnings_are_read(words[..words.size - 1], count) }
 }
 
+pub proof fn only_kinds_matter(words: [Word], others: [Word]) {
+  claim if words.size == others.size and every at, word in words { word.kind == others[at].kind } {
+    state_after(words) == state_after(others)
+  }
+
+  if words.size == others.size > 0 {
+    only_kinds_matter(words[..words.size - 1], others[..words.size - 1])
+  }
+}
+
 // Returns none if this kind of word can't come next.
 pub fn follow(state: State, kind: Kind) -> State? {
   match state {

@@ -1,14 +1,23 @@
 // Looks ahead along the digits for a way to finish a sentence.
+import ./digits { max_words }
 import ./grammar { State, follow, is_sentence, state_after }
 import ./lexicon { Shelf }
 import ./words { Word }
 
 // A sentence that's being written. `placed` has its words and gaps so far, and `lengths` has a
 // length for every place that it could grow to fill.
-pub data Frame { placed: List<Word?>, lengths: List<Int> }
+pub data Frame { placed: List<Word?>, lengths: List<Int> } where placed.size <= max_words
 
 pub fn Frame.word_at(self, at: Int) -> Word? {
   if 0 <= at < @placed.size { @placed[at] } else { none }
+}
+
+pub fn Frame.with_word(self, at: Int, word: Word) -> Frame {
+  require 0 <= at <= @placed.size and at < max_words
+
+  var placed = copy @placed
+  if at == placed.size { placed.push(word) } else { placed[at] = word }
+  Frame { placed, lengths: @lengths }
 }
 
 // A word that's been placed has to stay, and any other has to come from the shelves.
