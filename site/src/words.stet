@@ -64,16 +64,16 @@ fn starts_with_vowel_sound(text: Str) -> Bool {
 }
 
 // The parts of speech, as the tray groups and colors them.
-pub table Part | label: Str {
-  noun         | "Nouns"
-  verb         | "Verbs"
-  adjective    | "Adjectives"
-  adverb       | "Adverbs"
-  pronoun      | "Pronouns"
-  determiner   | "Determiners"
-  preposition  | "Prepositions"
-  conjunction  | "Conjunctions"
-  exclamation  | "Exclamations"
+pub table Part | label: Str     | paint: Literal {
+  noun         | "Nouns"        | "#f1cd7b"
+  verb         | "Verbs"        | "#f2a189"
+  adjective    | "Adjectives"   | "#b5d59b"
+  adverb       | "Adverbs"      | "#9fcfe0"
+  pronoun      | "Pronouns"     | "#d2b8e8"
+  determiner   | "Determiners"  | "#eadfc8"
+  preposition  | "Prepositions" | "#93d6c1"
+  conjunction  | "Conjunctions" | "#b4bff0"
+  exclamation  | "Exclamations" | "#f3b3cb"
 }
 
 pub fn Word.part(self) -> Part {

@@ -1,0 +1,79 @@
+.board {
+  --row: 5.25rem;
+  --letter: 0.86rem;
+  display: flex;
+  flex: none;
+  flex-wrap: wrap;
+  align-content: start;
+  height: calc(3 * var(--row));
+  margin: 0;
+  padding: 0 1.1rem;
+  overflow: hidden auto;
+  list-style: none;
+  border-radius: 12px;
+  box-shadow: 0 0 0 3px #7b5634, 0 10px 24px #0007;
+  scroll-snap-type: y proximity;
+
+  /* Each row ends in a wooden rail. */
+  background: linear-gradient(#24180f, #38271a 40%, #3d2b1c 86%, #c4935c 86%, #9b6d40 90%, #7b5634)
+    0 0 / 100% var(--row) local;
+}
+
+.place {
+  position: relative;
+  display: grid;
+  grid-template: 36% 50% / 100%;
+  width: calc(var(--letters) * var(--letter) + 1.4rem);
+  height: var(--row);
+  margin: 0;
+  padding: 0 1px;
+  scroll-margin-bottom: var(--row);
+  scroll-snap-align: start;
+}
+
+.digit {
+  place-self: center;
+  color: #cdb694;
+  font: 1.1rem/1 var(--font-heading);
+  font-variant-numeric: lining-nums;
+}
+
+.current .digit { color: var(--brass); font-size: 1.5rem; font-weight: bold }
+
+.block, .socket {
+  display: grid;
+  place-content: center;
+  min-width: 0;
+  min-height: 0;
+  padding: 0;
+  font: bold calc(var(--letter) * 1.22) / 1 var(--font-heading);
+  text-transform: uppercase;
+}
+
+.block { z-index: 1; animation: slide-in 0.36s }
+
+/* A socket has a dot for each letter that it needs. */
+.socket {
+  --dot: #cdb69455;
+  padding: 0 calc(0.7rem - 2px);
+  border: 1px dashed #cdb69438;
+  border-radius: 6px;
+  background: radial-gradient(circle, var(--dot) 2px, transparent 2.8px) 0 / var(--letter) content-box;
+}
+
+.current .socket {
+  --dot: var(--brass);
+  border: 1px solid var(--brass);
+  box-shadow: 0 0 14px #f2c46d66, inset 0 0 10px #f2c46d33;
+}
+
+@keyframes slide-in {
+  0% { translate: 16rem; opacity: 0; animation-timing-function: ease-in }
+  15% { opacity: 1 }
+  60% { translate: 0; animation-timing-function: ease-out }
+  78% { translate: 5px }
+}
+
+@media (width < 40rem) {
+  .board { --row: 4rem; --letter: 0.68rem; padding: 0 0.6rem }
+}
