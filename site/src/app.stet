@@ -1,8 +1,28 @@
+import widgets/shortcuts
+import widgets/tooltips
 import ./board { Board }
+import ./controls { Controls }
+import ./desk
 import ./tray { Tray }
 
+type Shortcut = undo | redo
+
+const commands = [
+  shortcuts.Command { id: Shortcut.undo, label: "Undo", keys: "mod+z" },
+  shortcuts.Command { id: Shortcut.redo, label: "Redo", keys: "mod+shift+z" },
+]
+
 view Page() {
-  <div class="app dark">
+  var listener = shortcuts.Listener()
+
+  fn run_shortcut(event: KeyEvent) {
+    match @listener.press(event, commands) else return {
+      :undo => desk.step_back()
+      :redo => desk.step_forward()
+    }
+  }
+
+  <div class="app dark" on.keydown={run_shortcut(event)}>
     <header>
       <hgroup>
         <h1>"Poems the Length of Pi"</h1>
@@ -12,8 +32,10 @@ view Page() {
     <main>
       <div class="workbench">
         <Board/>
+        <Controls/>
         <Tray/>
       </div>
     </main>
+    <tooltips.Tooltips/>
   </div>
 }

@@ -52,6 +52,21 @@
 
 .block { z-index: 1; animation: slide-in 0.36s }
 
+.current .block { translate: 0 -3px; outline: 2px solid #fff }
+
+/* A full stop is a brass peg in the rail. */
+.stop {
+  position: absolute;
+  z-index: 2;
+  inset: auto -0.4rem 9% auto;
+  width: 0.8rem;
+  height: 0.8rem;
+  border-radius: 50%;
+  background: radial-gradient(circle at 35% 30%, #fff, var(--brass) 45%, #9a6a1c);
+  box-shadow: 0 0 0 2px #24180f;
+  font-size: 0;
+}
+
 /* A socket has a dot for each letter that it needs. */
 .socket {
   --dot: #cdb69455;

@@ -24,9 +24,26 @@ view Place(at: Int) {
   <li id="place-{at}" class="place" class.current={at == desk.cursor} style.--letters={@letters}>
     <span class="digit">"{desk.draft.source.digit(at)}"</span>
     if desk.draft.word_at(at) is some(word) {
-      <span key={word.text} class="block" style.--paint={word.part().paint}>{word.text}</span>
+      <button
+        key={word.text}
+        class="plain block"
+        style.--paint={word.part().paint}
+        aria-label="Word {at + 1}: {word.text}"
+        aria-pressed={at == desk.cursor}
+        on.click={desk.pick(at)}
+      >
+        {word.text}
+      </button>
     } else {
-      <span class="socket"></span>
+      <button
+        class="plain socket"
+        aria-label="Word {at + 1}: a space for {@letters.with_noun("letter", "letters")}"
+        tabindex={if at <= desk.draft.slots.size { 0 } else { -1 }}
+        on.click={desk.pick(at)}
+      ></button>
+    }
+    if desk.draft.has_stop(at) {
+      <span class="stop" role="img" aria-label="Sentence ends">"."</span>
     }
   </li>
 }

@@ -1,4 +1,5 @@
 // The poem that's being written, and the place in it where the next word goes.
+import extra/undo
 import ./advice { Advice }
 import ./digits { max_words }
 import ./lexicon
@@ -6,7 +7,15 @@ import ./poem { Poem }
 import ./words { Word }
 
 pub var draft = how_i_wish()
-pub var cursor = 3
+pub var history = undo.History<Poem>.new(max_steps: 200)
+
+// The slot that was picked for editing, or none to carry on at the end.
+var picked: Int? = none
+
+pub live cursor = min(@picked else max_words, @draft.slots.size)
+
+// The slot that a full stop or a removal applies to. At the end, that's the last word.
+pub live selected = min(@cursor, @draft.slots.size - 1)
 
 pub live is_full = @cursor == max_words
 
@@ -23,6 +32,41 @@ fn how_i_wish() -> Poem {
   begun
 }
 
+pub fn pick(at: Int) {
+  @picked = if at < @draft.slots.size and at != @cursor { at } else { none }
+}
+
 pub fn place(word: Word) {
-  if @draft.place(@cursor, word) { @cursor += 1 }
+  at = @cursor
+  var edited = @draft
+  if not edited.place(at, word) { return }
+  @picked = edited.gap_after(at)
+  commit(edited)
+}
+
+pub fn lift() {
+  var edited = @draft
+  edited.lift(@selected)
+  if @selected >= edited.slots.size { @picked = none }
+  commit(edited)
+}
+
+pub fn toggle_stop() {
+  var edited = @draft
+  edited.toggle_stop(@selected)
+  commit(edited)
+}
+
+fn commit(take edited: Poem) {
+  if edited == @draft { return }
+  @history.record(@draft)
+  @draft = edited
+}
+
+pub fn step_back() {
+  if @history.undo(edit @draft) { @picked = none }
+}
+
+pub fn step_forward() {
+  if @history.redo(edit @draft) { @picked = none }
 }

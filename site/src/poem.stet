@@ -27,6 +27,14 @@ pub fn Poem.has_stop(self, at: Int) -> Bool { 0 <= at < @slots.size and @slots[a
 
 pub fn Poem.word_count(self) -> Int { @slots.count(slot => slot.word is not none) }
 
+pub fn Poem.gap_after(self, at: Int) -> Int? {
+  for later in at + 1..@slots.size {
+    if @word_at(later) is none { return later }
+  }
+
+  none
+}
+
 // Puts a word in a slot, or just after the last one. Returns false if it doesn't fit there.
 pub fn Poem.place(edit self, at: Int, word: Word) -> Bool {
   claim result

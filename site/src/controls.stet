@@ -1,0 +1,34 @@
+// The buttons between the board and the tray.
+import icons { Icon }
+import ./desk
+
+pub view Controls() {
+  live has_stop = desk.draft.has_stop(desk.selected)
+
+  <div class="controls">
+    <button disabled={desk.draft.slots.is_empty()} on.click={desk.toggle_stop()}>
+      if @has_stop { "Remove full stop" } else { "Full stop" }
+    </button>
+    <button disabled={desk.draft.word_at(desk.selected) is none} on.click={desk.lift()}>
+      <Icon name={icons.delete}/>"Take out"
+    </button>
+    <button
+      class="ghost icon"
+      aria-label="Undo"
+      data-tip="Undo"
+      disabled={not desk.history.can_undo()}
+      on.click={desk.step_back()}
+    >
+      <Icon name={icons.undo_2}/>
+    </button>
+    <button
+      class="ghost icon"
+      aria-label="Redo"
+      data-tip="Redo"
+      disabled={not desk.history.can_redo()}
+      on.click={desk.step_forward()}
+    >
+      <Icon name={icons.redo_2}/>
+    </button>
+  </div>
+}

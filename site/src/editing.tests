@@ -1,0 +1,48 @@
+import test_tabs { css, open_tab }
+import ./page_helpers { board, choose, select }
+
+with test_tabs
+
+test "taking a word from the middle leaves the later words on their digits" {
+  tab = open_tab("/")
+  select(tab, 1)
+  tab.click("Take out")
+  expect board(tab) == "3how 1 4wish" and tab.is_disabled("Take out")
+  choose(tab, "I")
+  expect board(tab) == "3how 1I 4wish"
+  expect tab.attribute(css(".current"), "id") == "place-3"
+}
+
+test "a selected word is swapped in place" {
+  tab = open_tab("/")
+  select(tab, 0)
+  choose(tab, "now")
+  expect board(tab) == "3now 1I 4wish"
+}
+
+test "a place past the end, or a second click, goes back to the end" {
+  tab = open_tab("/")
+  select(tab, 0)
+  select(tab, each(0, 9))
+  expect tab.attribute(css(".current"), "id") == "place-3"
+}
+
+test "a full stop goes on and comes off" {
+  tab = open_tab("/")
+  tab.click("Full stop")
+  expect board(tab) == "3how 1I 4wish."
+  tab.click("Remove full stop")
+  expect board(tab) == "3how 1I 4wish"
+}
+
+test "the poem can be emptied, and each edit undone and redone" {
+  tab = open_tab("/")
+  expect tab.is_disabled("Undo")
+  for _ in 0..3 { tab.click("Take out") }
+  expect board(tab) == "" and tab.is_disabled("Take out") and tab.is_disabled("Full stop")
+  tab.click("Undo")
+  tab.press("ctrl+z")
+  expect board(tab) == "3how 1I"
+  tab.click("Redo")
+  expect board(tab) == "3how" and tab.attribute(css(".current"), "id") == "place-1"
+}
