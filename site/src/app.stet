@@ -3,6 +3,7 @@ import widgets/tooltips
 import ./board { Board }
 import ./controls { Controls }
 import ./desk
+import ./status { Status }
 import ./tray { Tray }
 
 type Shortcut = undo | redo
@@ -32,6 +33,7 @@ view Page() {
     <main>
       <div class="workbench">
         <Board/>
+        <Status/>
         <Controls/>
         <Tray/>
       </div>

@@ -82,6 +82,24 @@
   box-shadow: 0 0 14px #f2c46d66, inset 0 0 10px #f2c46d33;
 }
 
+.socket:has(.foreseen) { background: none }
+.foreseen { color: var(--paint); font-weight: normal }
+
+.stuck .digit { color: var(--alarm) }
+.stuck .socket { --dot: var(--alarm); border: 1px solid var(--alarm) }
+
+.barrier {
+  position: absolute;
+  z-index: 2;
+  inset: 26% -0.3rem auto auto;
+  display: grid;
+  padding: 2px;
+  border-radius: 50%;
+  background: #d33d26;
+  color: #fff;
+  font-size: 0.8rem;
+}
+
 @keyframes slide-in {
   0% { translate: 16rem; opacity: 0; animation-timing-function: ease-in }
   15% { opacity: 1 }

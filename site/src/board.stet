@@ -1,4 +1,5 @@
 // The rails that the poem's blocks sit on, with a digit over each place.
+import icons { Icon }
 import ./desk
 import ./digits { max_words }
 
@@ -20,8 +21,15 @@ pub view Board() {
 // A place is as wide as its digit, whatever is in it, so the poem never moves under an edit.
 view Place(at: Int) {
   live letters = desk.draft.source.letters(at)
+  live is_stuck = desk.stuck_places.has(at)
 
-  <li id="place-{at}" class="place" class.current={at == desk.cursor} style.--letters={@letters}>
+  <li
+    id="place-{at}"
+    class="place"
+    class.stuck={@is_stuck}
+    class.current={at == desk.cursor}
+    style.--letters={@letters}
+  >
     <span class="digit">"{desk.draft.source.digit(at)}"</span>
     if desk.draft.word_at(at) is some(word) {
       <button
@@ -40,7 +48,14 @@ view Place(at: Int) {
         aria-label="Word {at + 1}: a space for {@letters.with_noun("letter", "letters")}"
         tabindex={if at <= desk.draft.slots.size { 0 } else { -1 }}
         on.click={desk.pick(at)}
-      ></button>
+      >
+        if desk.foreseen.word_at(at) is some(word) {
+          <span class="foreseen" style.--paint={word.part().paint}>{word.text}</span>
+        }
+      </button>
+    }
+    if @is_stuck {
+      <span class="barrier" role="img" aria-label="Dead end"><Icon name={icons.x}/></span>
     }
     if desk.draft.has_stop(at) {
       <span class="stop" role="img" aria-label="Sentence ends">"."</span>

@@ -6,7 +6,11 @@ pub view Controls() {
   live has_stop = desk.draft.has_stop(desk.selected)
 
   <div class="controls">
-    <button disabled={desk.draft.slots.is_empty()} on.click={desk.toggle_stop()}>
+    <button
+      class.primary={desk.judged is :whole and desk.is_at_end}
+      disabled={desk.draft.slots.is_empty()}
+      on.click={desk.toggle_stop()}
+    >
       if @has_stop { "Remove full stop" } else { "Full stop" }
     </button>
     <button disabled={desk.draft.word_at(desk.selected) is none} on.click={desk.lift()}>

@@ -4,6 +4,7 @@ import ./advice { Advice }
 import ./digits { max_words }
 import ./lexicon
 import ./poem { Poem }
+import ./verdict
 import ./words { Word }
 
 pub var draft = how_i_wish()
@@ -12,11 +13,18 @@ pub var history = undo.History<Poem>.new(max_steps: 200)
 // The slot that was picked for editing, or none to carry on at the end.
 var picked: Int? = none
 
+// The word in the tray that has the pointer or the focus.
+var considered: Word? = none
+
+// This gives each visit its own order of words in the tray.
+pub var seed = Random.below(1_000_000)
+
 pub live cursor = min(@picked else max_words, @draft.slots.size)
 
 // The slot that a full stop or a removal applies to. At the end, that's the last word.
 pub live selected = min(@cursor, @draft.slots.size - 1)
 
+pub live is_at_end = @cursor == @draft.slots.size
 pub live is_full = @cursor == max_words
 
 pub live advised = if @is_full {
@@ -25,6 +33,17 @@ pub live advised = if @is_full {
   advice.advise(@draft, @cursor, lexicon.shelves)
 }
 
+pub live judged = verdict.judge(@draft, @cursor)
+
+// The poem as it could turn out with the word that's being considered.
+pub live foreseen = if @considered is some(word) {
+  verdict.foresee(@draft, @cursor, word)
+} else {
+  @draft
+}
+
+pub live stuck_places = verdict.stuck_places(@foreseen)
+
 fn how_i_wish() -> Poem {
   opening = [Word("how", :how), Word("I", :subject(:i)), Word("wish", :verb(:plain, :maybe_clause))]
   var begun = Poem(:pi)
@@ -32,22 +51,29 @@ fn how_i_wish() -> Poem {
   begun
 }
 
+pub fn consider(take word: Word?) { @considered = word }
+
 pub fn pick(at: Int) {
-  @picked = if at < @draft.slots.size and at != @cursor { at } else { none }
+  move_to(if at < @draft.slots.size and at != @cursor { at } else { none })
+}
+
+fn move_to(slot: Int?) {
+  @picked = slot
+  @considered = none
 }
 
 pub fn place(word: Word) {
   at = @cursor
   var edited = @draft
   if not edited.place(at, word) { return }
-  @picked = edited.gap_after(at)
+  move_to(edited.gap_after(at))
   commit(edited)
 }
 
 pub fn lift() {
   var edited = @draft
   edited.lift(@selected)
-  if @selected >= edited.slots.size { @picked = none }
+  move_to(if @selected < edited.slots.size { @selected } else { none })
   commit(edited)
 }
 
@@ -64,9 +90,9 @@ fn commit(take edited: Poem) {
 }
 
 pub fn step_back() {
-  if @history.undo(edit @draft) { @picked = none }
+  if @history.undo(edit @draft) { move_to(none) }
 }
 
 pub fn step_forward() {
-  if @history.redo(edit @draft) { @picked = none }
+  if @history.redo(edit @draft) { move_to(none) }
 }

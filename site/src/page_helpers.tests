@@ -7,6 +7,18 @@ pub fn board(tab: BrowserTab) -> Text {
   places[..=last].join(" ")
 }
 
-pub fn choose(tab: BrowserTab, text: Str) { tab.click(css(".choice", text: text)) }
+pub fn open_rows(tab: BrowserTab) {
+  for row in 1..=tab.count(css(".tray section")) {
+    more = css(".tray section:nth-of-type({row}) .more")
+    if tab.is_visible(more) { tab.click(more) }
+  }
+}
+
+// The pointer is moved away afterward, so that it doesn't rest on one of the next words.
+pub fn choose(tab: BrowserTab, text: Str) {
+  open_rows(tab)
+  tab.click(css(".choice", text: text))
+  tab.hover(css("h1"))
+}
 
 pub fn select(tab: BrowserTab, at: Int) { tab.click(css("#place-{at} button")) }

@@ -27,6 +27,23 @@ h3 { margin: 0; color: var(--faint); font: italic 1rem/2.1rem var(--font-heading
 
 .choice:hover { filter: brightness(1.12) }
 
+.dead-ends h3 { color: var(--alarm) }
+
+.dead-end {
+  display: flex;
+  align-items: center;
+  gap: 0.2rem;
+  padding: 0 0.4rem;
+  border: 1px dashed #ff9b8577;
+  border-radius: 6px;
+  color: #d9b8b0;
+  font-size: 1rem;
+}
+
+.dead-end :global(svg) { width: 0.7rem; color: var(--alarm) }
+
+.only-way { display: flex; margin: 1.2rem auto }
+
 @media (width < 40rem) {
   section { grid-template-columns: 1fr }
   h3 { line-height: 1.2 }

@@ -1,0 +1,43 @@
+import test_tabs { css, open_tab }
+import ./page_helpers { board, choose, open_rows }
+
+with test_tabs
+
+test "pointing at a word shows a way to finish, and changes nothing" {
+  tab = open_tab("/")
+  tab.hover(css(".choice", text: "a"))
+  expect tab.texts(css(".foreseen")).map(text => text.size) == [1, 5, 9]
+  tab.hover(css("h1"))
+  expect tab.count(css(".foreseen")) == 0 and board(tab) == "3how 1I 4wish"
+}
+
+test "a dead end is set apart, and shows where it gets stuck" {
+  tab = open_tab("/")
+  for _ in 0..3 { tab.click("Take out") }
+  open_rows(tab)
+  expect tab.texts(css(".choice.block")).has("how")
+    and not tab.texts(css(".choice.block")).has("the")
+  expect tab.count(css(".place.stuck")) == 0
+  tab.hover(css(".dead-end", text: "the"))
+  expect tab.attribute(css(".place.stuck"), "id") == "place-1"
+}
+
+test "a dead end can be taken anyway, and a full stop gets out of it" {
+  tab = open_tab("/")
+  for _ in 0..3 { tab.click("Take out") }
+  choose(tab, "the")
+  expect tab.has_text(css(".status-line"), "Dead end: the grammar can't get past word 2.")
+  expect tab.count(css(".choice.block")) == 0
+  tab.click("Full stop")
+  expect tab.texts(css(".status-line")) == ["Next: 1 letter. A new sentence begins here."]
+  expect tab.texts(css(".choice.block")) == ["I", "O"]
+  expect tab.attribute(css(".place.stuck"), "id") == "place-0"
+}
+
+test "a row opens to show as many more words as it said" {
+  tab = open_tab("/")
+  choose(tab, "a")
+  before = tab.count(css(".choice"))
+  tab.click("9 more nouns")
+  expect tab.count(css(".choice")) == before + 9
+}
