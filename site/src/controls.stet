@@ -1,11 +1,13 @@
 // The buttons between the board and the tray.
 import icons { Icon }
 import ./desk
+import ./typing { WordField }
 
 pub view Controls() {
   live has_stop = desk.draft.has_stop(desk.selected)
 
   <div class="controls">
+    <WordField/>
     <button
       class.primary={desk.judged is :whole and desk.is_at_end}
       disabled={desk.draft.slots.is_empty()}

@@ -16,6 +16,9 @@ var picked: Int? = none
 // The word in the tray that has the pointer or the focus.
 var considered: Word? = none
 
+// Where the latest word was placed, until the cursor is moved.
+pub var latest: Int? = none
+
 // This gives each visit its own order of words in the tray.
 pub var seed = Random.below(1_000_000)
 
@@ -60,6 +63,7 @@ pub fn pick(at: Int) {
 fn move_to(slot: Int?) {
   @picked = slot
   @considered = none
+  @latest = none
 }
 
 pub fn place(word: Word) {
@@ -67,6 +71,7 @@ pub fn place(word: Word) {
   var edited = @draft
   if not edited.place(at, word) { return }
   move_to(edited.gap_after(at))
+  @latest = at
   commit(edited)
 }
 
@@ -77,9 +82,16 @@ pub fn lift() {
   commit(edited)
 }
 
-pub fn toggle_stop() {
+pub fn toggle_stop() { toggle_stop_at(@selected) }
+
+pub fn stop_after_latest() {
+  at = @latest else @selected
+  if not @draft.has_stop(at) { toggle_stop_at(at) }
+}
+
+fn toggle_stop_at(at: Int) {
   var edited = @draft
-  edited.toggle_stop(@selected)
+  edited.toggle_stop(at)
   commit(edited)
 }
 

@@ -1,11 +1,16 @@
 // A line that says what the next word needs, and how the sentence stands.
 import ./desk
+import ./typing
 import ./verdict { Verdict }
 
 pub view Status() {
-  <p role="status" class="status-line" class.stuck={desk.judged is :stuck(_)}>
+  <p
+    role="status"
+    class="status-line"
+    class.stuck={desk.judged is :stuck(_) or typing.complaint is not none}
+  >
     <strong>{need()}</strong>
-    if not desk.is_full { " {remark(desk.judged)}" }
+    if not desk.is_full { " {typing.complaint else remark(desk.judged)}" }
   </p>
 }
 

@@ -16,33 +16,15 @@ h3 { margin: 0; color: var(--faint); font: italic 1rem/2.1rem var(--font-heading
 
 .choices { display: flex; flex-wrap: wrap; align-items: center; gap: 0.4rem }
 
-.choice {
-  width: auto;
-  min-width: 2.1rem;
-  height: 2.1rem;
-  padding: 0 0.65rem 3px;
-  font: 1.1rem/1 var(--font-heading);
-  text-align: center;
-}
-
-.choice:hover { filter: brightness(1.12) }
-
 .dead-ends h3 { color: var(--alarm) }
 
-.dead-end {
-  display: flex;
-  align-items: center;
-  gap: 0.2rem;
-  padding: 0 0.4rem;
-  border: 1px dashed #ff9b8577;
-  border-radius: 6px;
-  color: #d9b8b0;
-  font-size: 1rem;
-}
-
-.dead-end :global(svg) { width: 0.7rem; color: var(--alarm) }
-
 .only-way { display: flex; margin: 1.2rem auto }
+
+.note { margin: 0.8rem 0; color: var(--faint); font-size: 0.95rem }
+
+.uses { display: grid; grid-template-columns: repeat(auto-fill, minmax(15rem, 1fr)); gap: 0.6rem }
+.use { display: flex; align-items: center; gap: 0.6rem }
+.use small { color: var(--faint); font-size: 0.85rem }
 
 @media (width < 40rem) {
   section { grid-template-columns: 1fr }

@@ -1,24 +1,24 @@
 // The words that could come next, with a row for each part of speech, and one for dead ends.
-import icons { Icon }
 import random
+import ./choice { Choice }
 import ./desk
-import ./words { Part, Word }
+import ./entry { Use }
+import ./typing
+import ./verdict
+import ./words { Letters, Part, Word }
+
+live suggested = mixed(desk.advised.suggested.filter(word => matches_search(word)))
+live parts = Part.all.filter(part => @suggested.any(word => word.part() == part))
+
+// A word that can't even follow the last one is no temptation, so only a search shows it.
+live tempting =
+  desk.advised.dead_ends.filter(it => it.stuck_at > desk.cursor or not typing.typed.is_empty())
+
+live dead_ends = mixed(@tempting.map(it => it.word).filter(word => matches_search(word)))
 
 pub view Tray() {
-  live suggested = mixed(desk.advised.suggested)
-  live parts = Part.all.filter(part => @suggested.any(word => word.part() == part))
-
-  // A word that can't even follow the last one is no temptation, so it's left out.
-  live dead_ends =
-    mixed(desk.advised.dead_ends.filter(it => it.stuck_at > desk.cursor).map(it => it.word))
-
   <div class="tray" role="group" aria-label="Words to choose from" id="tray" tabindex="-1">
     <div key={desk.cursor}>
-      if desk.judged is :whole and @suggested.is_empty() and desk.is_at_end {
-        <button class="primary only-way" on.click={desk.toggle_stop()}>
-          "End the sentence here"
-        </button>
-      }
       for part in @parts {
         <Row
           title={part.label}
@@ -26,11 +26,53 @@ pub view Tray() {
           lines={if @parts.size > 3 { 1 } else { 2 }}
         />
       }
+      if @suggested.is_empty() { <WayOut/> }
       if not @dead_ends.is_empty() {
         <Row title="Dead ends" offered={@dead_ends} lines={1} is_dead_end={true}/>
       }
     </div>
   </div>
+}
+
+// What to do when there's no word to suggest.
+view WayOut() {
+  if desk.is_full {
+    <p class="note">"Your poem has filled the spiral. You can still click a word to change it."</p>
+  } else if typing.entered is some(:unlisted(text)) {
+    <p class="note">"“{text}” isn't in the list, but it fits. What kind of word is it?"</p>
+    <Uses text={text}/>
+  } else if typing.entered is some(:listed(word)) {
+    <p class="note">"As it's listed, “{word.text}” is a dead end. Do you mean it another way?"</p>
+    <Uses text={word.text}/>
+  } else if not typing.typed.is_empty() {
+    <p class="note">
+      "No suggestion begins like that. Any word of the right length can be typed in."
+    </p>
+  } else if desk.judged is :whole and desk.is_at_end {
+    <button class="primary only-way" on.click={desk.toggle_stop()}>"End the sentence here"</button>
+  } else {
+    <p class="note">"No word here would let this sentence be finished."</p>
+  }
+}
+
+view Uses(text: Letters) {
+  <div class="uses">
+    for use in Use.all {
+      word = use.applied_to(text)
+      <div class="use">
+        <Choice
+          word={word}
+          is_dead_end={verdict.is_dead_end(desk.draft, desk.cursor, word)}
+          aria-label="{word.text} as {use.hint}"
+        />
+        <small>{use.hint}</small>
+      </div>
+    }
+  </div>
+}
+
+fn matches_search(word: Word) -> Bool {
+  word.text.lower_ascii().starts_with(typing.first_word.lower_ascii())
 }
 
 task scroll_to_top {
@@ -72,19 +114,4 @@ view Row(title: Str, offered: [Word], lines: Int, is_dead_end: Bool = false) {
       }
     </div>
   </section>
-}
-
-view Choice(word: Word, is_dead_end: Bool) {
-  <button
-    class="plain choice {if is_dead_end { "dead-end" } else { "block" }}"
-    style.--paint={word.part().paint}
-    on.click={desk.place(word)}
-    on.pointerenter={desk.consider(word)}
-    on.pointerleave={desk.consider(none)}
-    on.focus={desk.consider(word)}
-    on.blur={desk.consider(none)}
-  >
-    {word.text}
-    if is_dead_end { <Icon name={icons.x}/> }
-  </button>
 }

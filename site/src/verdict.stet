@@ -28,6 +28,10 @@ pub fn stuck_places(poem: Poem) -> List<Int> {
   places
 }
 
+pub fn is_dead_end(take poem: Poem, at: Int, word: Word) -> Bool {
+  not poem.place(at, word) or judge(poem, at) is :stuck(_)
+}
+
 // The poem with a word placed and its sentence finished. Each word gets an ending of its own.
 pub fn foresee(take poem: Poem, at: Int, word: Word) -> Poem {
   if not poem.place(at, word) { return poem }

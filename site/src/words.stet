@@ -63,6 +63,8 @@ fn starts_with_vowel_sound(text: Str) -> Bool {
   text[0] is 'a' | 'e' | 'i' | 'o' | 'u' and not like_you.any(start => text.starts_with(start))
 }
 
+pub fn capitalized(text: Letters) -> Text { text[..1].upper_ascii() + text[1..] }
+
 // The parts of speech, as the tray groups and colors them.
 pub table Part | label: Str     | paint: Literal {
   noun         | "Nouns"        | "#f1cd7b"

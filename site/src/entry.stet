@@ -1,0 +1,46 @@
+// Makes sense of what someone types.
+import ./lexicon
+import ./poem { Poem }
+import ./verdict
+import ./words { Letters, Tag, Word }
+
+pub type Entry = not_letters | wrong_length(Int) | listed(Word) | unlisted(Letters)
+
+// The ways to use a word of one's own.
+pub table Use  | tag: Tag                            | hint: Str {
+  a_name       | :name                               | "a name, like Venus"
+  noun         | :noun                               | "a noun, like river"
+  plural       | :plural                             | "a plural, like rivers"
+  mass         | :mass                               | "a noun, like rain"
+  adjective    | :adjective                          | "an adjective, like quiet"
+  adverb       | :adverb                             | "an adverb, like softly"
+  verb         | :verb(:plain, :maybe_object)        | "a verb, like sing"
+  third_person | :verb(:third_person, :maybe_object) | "a verb, like sings"
+  past         | :verb(:past, :maybe_object)         | "a verb, like sang"
+}
+
+pub fn Use.applied_to(self, text: Letters) -> Word {
+  spelling = if self is :a_name { words.capitalized(text) } else { text.lower_ascii() }
+  Word(Letters.of(spelling) else panic("a change of case keeps letters"), @tag)
+}
+
+// A spelling with several meanings is read as one that isn't a dead end, if it has one.
+pub fn read_entry(text: Str, poem: Poem, at: Int) -> Entry {
+  letters = Letters.of(text) else return :not_letters
+  if text.size != poem.source.letters(at) { return :wrong_length(text.size) }
+  meanings = lexicon.look_up(text)
+  first = meanings.first() else return :unlisted(letters)
+  :listed(meanings.first_where(word => not verdict.is_dead_end(poem, at, word)) else first)
+}
+
+// The word that's typed before a space or a punctuation mark, and what's left after that.
+pub data Piece { text: Text, has_stop: Bool, rest: Text }
+
+// Returns none while the first word is still being typed.
+pub fn first_piece(typed: Str) -> Piece? {
+  end = try typed.bytes.find_where(byte => byte is ' ' | ',' | '.' | '!')
+  Piece { text: typed[..end], has_stop: typed[end] is '.' | '!', rest: typed[end + 1..] }
+}
+
+expect first_piece("moon") is none
+expect first_piece("moon. a") == Piece { text: "moon", has_stop: true, rest: " a" }

@@ -1,0 +1,65 @@
+import test_tabs { css, open_tab }
+import ./page_helpers { board, choose, select }
+
+with test_tabs
+
+const field = "Type a word"
+
+test "a whole line can be typed or pasted" {
+  tab = open_tab("/")
+  tab.type(field, "i COULD recollect pi, easily today. ")
+  expect board(tab) == "3how 1I 4wish 1I 5could 9recollect 2pi 6easily 5today."
+  expect tab.value(field) == "" and tab.count(css(".place.stuck")) == 0
+}
+
+test "a word of the wrong length bounces off, and holds back the words after it" {
+  tab = open_tab("/")
+  tab.type(field, "a moon could ")
+  expect board(tab) == "3how 1I 4wish 1a" and tab.value(field) == "moon could "
+  expect tab.texts(css(".status-line"))
+    == ["Next: 5 letters. “moon” has 4 letters, so it doesn't fit here."]
+}
+
+test "only letters count" {
+  tab = open_tab("/")
+  tab.type(field, "I {each("can't", "café", "12345")} ")
+  expect board(tab) == "3how 1I 4wish 1I"
+  expect tab.has_text(css(".status-line"), "only have the letters A to Z")
+}
+
+test "typing narrows the tray, and choosing clears the field" {
+  tab = open_tab("/")
+  tab.type(field, "a Cl")
+  expect tab.texts(css(".choice.block")) == ["clock", "cloud"]
+  expect tab.texts(css(".dead-end")) == ["climb"]
+  choose(tab, "cloud")
+  expect board(tab) == "3how 1I 4wish 1a 5cloud" and tab.value(field) == ""
+}
+
+test "Enter places a word, and Backspace in an empty field takes it out" {
+  tab = open_tab("/")
+  tab.type(field, "a")
+  tab.press_in(field, "enter")
+  expect board(tab) == "3how 1I 4wish 1a"
+  tab.key_down("backspace")
+  tab.key_repeat("backspace")
+  expect board(tab) == "3how 1I 4wish"
+}
+
+test "a typed full stop goes after the word that it was typed after" {
+  tab = open_tab("/")
+  tab.type(field, "I dance ")
+  select(tab, 2)
+  tab.type(field, "sing...")
+  expect board(tab) == "3how 1I 4sing. 1I 5dance"
+}
+
+test "a word of one's own is placed once it has a part of speech" {
+  tab = open_tab("/")
+  tab.type(field, "a zebra hesitated.")
+  expect board(tab) == "3how 1I 4wish 1a"
+  expect tab.texts(css(".use:has(.block) small"))
+    == ["a noun, like river", "an adjective, like quiet"]
+  tab.click("zebra as a noun, like river")
+  expect board(tab) == "3how 1I 4wish 1a 5zebra 9hesitated."
+}
