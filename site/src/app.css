@@ -16,3 +16,7 @@ main { display: grid; flex: 1; grid-template-columns: 100%; gap: 1.6rem; min-hei
   .app { height: 100dvh; min-height: 40rem }
   main { grid-template: 100% / minmax(0, 1fr) minmax(0, 0.56fr) }
 }
+
+@media print {
+  header, .workbench { display: none }
+}

@@ -1,8 +1,10 @@
 import widgets/shortcuts
+import widgets/toasts
 import widgets/tooltips
 import ./board { Board }
 import ./controls { Controls }
 import ./desk
+import ./sheet { Sheet }
 import ./status { Status }
 import ./tray { Tray }
 
@@ -37,7 +39,9 @@ view Page() {
         <Controls/>
         <Tray/>
       </div>
+      <Sheet/>
     </main>
+    <toasts.ToastList/>
     <tooltips.Tooltips/>
   </div>
 }

@@ -30,7 +30,7 @@ pub fn read_entry(text: Str, poem: Poem, at: Int) -> Entry {
   if text.size != poem.source.letters(at) { return :wrong_length(text.size) }
   meanings = lexicon.look_up(text)
   first = meanings.first() else return :unlisted(letters)
-  :listed(meanings.first_where(word => not verdict.is_dead_end(poem, at, word)) else first)
+  :listed(meanings.first_where(word => not verdict.is_dead_end(copy poem, at, word)) else first)
 }
 
 // The word that's typed before a space or a punctuation mark, and what's left after that.

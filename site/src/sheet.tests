@@ -1,0 +1,40 @@
+import test_tabs { css, open_tab }
+import ./page_helpers { select }
+
+with test_tabs
+
+test "the spiral has each word on its own digit's arc, even after a gap" {
+  tab = open_tab("/")
+  tab.type("Type a word", "I could hibernate. we ")
+  select(tab, 2)
+  tab.click("Take out")
+  expect tab.texts(css("#spiral [href]")) == ["How", "I", "I", "could", "hibernate!", "We"]
+  expect tab.texts(css("[href='#arc-4']")) == ["could"]
+  expect tab.texts(css(".spiral-digit")).join("") == "3141592653589793238462"
+  expect tab.texts(css(".verse p")) == ["How I ____ I could hibernate!", "We"]
+  expect tab.texts(css(".colophon")) == ["6 words on the digits of π"]
+}
+
+test "the poem can be copied as text" {
+  tab = open_tab("/")
+  tab.type("Type a word", ". I dance.")
+  tab.click("Copy text")
+  expect tab.copied() == "How I wish!\nI dance."
+}
+
+test "the spiral can be saved as a picture" {
+  tab = open_tab("/")
+  tab.click("Save SVG")
+  [file] = tab.downloads() else panic("expected one file")
+  picture = file.text()
+  expect picture.contains(`xmlns="http://www.w3.org/2000/svg"`)
+    and picture.contains(">wish</textPath>")
+}
+
+test "only the sheet is printed" {
+  tab = open_tab("/")
+  controls = [css("h1"), css(".board"), css(".tray"), css(".take-away")]
+  expect controls.all(control => tab.is_visible(control))
+  tab.set_printing(true)
+  expect tab.is_visible(css("#spiral")) and not controls.any(control => tab.is_visible(control))
+}

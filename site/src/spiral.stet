@@ -1,0 +1,57 @@
+// The poem as a spiral. It's styled by attributes alone, so that it can be saved as a file.
+import ./coil { Coil, band_width, sheet_radius }
+import ./digits { max_words }
+import ./poem { Poem }
+import ./verse
+
+// Some empty places trail after the last word, so that even a short poem makes a spiral.
+const fewest_places = 22
+const trailing_places = 4
+
+pub view Spiral(poem: Poem) {
+  live places = (poem.slots.size + trailing_places).clamp(fewest_places, max_words)
+  live wound = coil.wind(List.filled_by(@places, at => Int(poem.source.letters(at))))
+
+  <svg
+    id="spiral"
+    viewBox="{-sheet_radius} {-sheet_radius} {2.0 * sheet_radius} {2.0 * sheet_radius}"
+    role="img"
+    aria-label="The poem, wound into a spiral"
+    font-family="Palatino, 'Palatino Linotype', Georgia, 'Liberation Serif', serif"
+    text-anchor="middle"
+  >
+    <text dy="0.24em" font-size={4.6 * @wound.scale} fill="#b5482f">
+      if poem.source is :pi { "π" } else { "✷" }
+    </text>
+    for at in 0..@places { <Segment poem={poem} wound={@wound} at={at}/> }
+  </svg>
+}
+
+view Segment(poem: Poem, wound: Coil, at: Int) {
+  span = wound.spans.get(at) else return
+  word = poem.word_at(at)
+  spot = wound.digit_point(span)
+
+  <path
+    id="arc-{at}"
+    d={wound.path(span)}
+    fill="none"
+    stroke={word?.part().paint else "#e4d8c0"}
+    stroke-width={wound.scale * if word is none { 0.16 } else { band_width }}
+  />
+  <text
+    class="spiral-digit"
+    x={spot.x}
+    y={spot.y}
+    dy="0.33em"
+    font-size={1.05 * wound.scale}
+    fill={if word is none { "#b3a385" } else { "#8a4a32" }}
+  >
+    "{poem.source.digit(at)}"
+  </text>
+  if word is not none {
+    <text dy="0.27em" font-size={1.8 * wound.scale} fill="#2b2118">
+      <textPath href="#arc-{at}" startOffset="50%">{verse.written(poem, at)}</textPath>
+    </text>
+  }
+}

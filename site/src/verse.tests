@@ -1,0 +1,11 @@
+import ./helpers { poem_of }
+
+expect lines(poem_of("")).is_empty()
+expect lines(poem_of("how I wish. I dance. sometimes")) == ["How I wish!", "I dance.", "Sometimes"]
+expect lines(poem_of("yes I wish.")) == ["Yes, I wish!"]
+
+test "a gap keeps its length" {
+  var poem = poem_of("how I wish I could")
+  poem.lift(2)
+  expect lines(poem) == ["How I ____ I could"]
+}
