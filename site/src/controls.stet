@@ -5,6 +5,11 @@ import ./typing { WordField }
 
 pub view Controls() {
   live has_stop = desk.draft.has_stop(desk.selected)
+  live can_finish = match desk.judged {
+    :unbegun | :unfinished => true
+    :whole => desk.is_at_end
+    :no_room | :stuck(_) => false
+  }
 
   <div class="controls">
     <WordField/>
@@ -17,6 +22,9 @@ pub view Controls() {
     </button>
     <button disabled={desk.draft.word_at(desk.selected) is none} on.click={desk.lift()}>
       <Icon name={icons.delete}/>"Take out"
+    </button>
+    <button disabled={not @can_finish} on.click={desk.finish_sentence()}>
+      <Icon name={icons.sparkles}/>"Surprise me"
     </button>
     <button
       class="ghost icon"

@@ -1,8 +1,10 @@
 // The poem that's being written, and the place in it where the next word goes.
+import random
 import extra/undo
 import ./advice { Advice }
 import ./digits { max_words }
 import ./lexicon
+import ./muse
 import ./poem { Poem }
 import ./verdict
 import ./words { Word }
@@ -72,6 +74,13 @@ pub fn place(word: Word) {
   if not edited.place(at, word) { return }
   move_to(edited.gap_after(at))
   @latest = at
+  commit(edited)
+}
+
+pub fn finish_sentence() {
+  var edited = @draft, rng = random.new(Random.below(1_000_000_000))
+  muse.finish_sentence(edit edited, @cursor, edit rng)
+  move_to(edited.gap_after(@cursor))
   commit(edited)
 }
 

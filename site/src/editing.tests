@@ -46,3 +46,13 @@ test "the poem can be emptied, and each edit undone and redone" {
   tab.click("Redo")
   expect board(tab) == "3how" and tab.attribute(css(".current"), "id") == "place-1"
 }
+
+test "a surprise finishes the sentence, and is undone in one step" {
+  tab = open_tab("/")
+  choose(tab, "a")
+  tab.click("Surprise me")
+  expect board(tab).starts_with("3how 1I 4wish 1a 5") and board(tab).ends_with(".")
+  expect tab.count(css(".place.stuck")) == 0
+  tab.click("Undo")
+  expect board(tab) == "3how 1I 4wish 1a"
+}

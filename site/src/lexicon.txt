@@ -27,7 +27,7 @@ curiosity driftwood happiness lightning marmalade moonlight starlight stillness 
 brightness friendship generosity loneliness melancholy philosophy springtime tenderness wanderlust
 
 # name
-Io pi Ada Eve June Mars Rome April Euler Orion Paris Venus Euclid Icarus Newton nobody Saturn
+pi Ada Eve June Mars Rome April Euler Orion Paris Venus Euclid Icarus Newton nobody Saturn
 Hypatia Jupiter nothing October someone December Einstein everyone somebody Andromeda everybody
 September something Archimedes Cassiopeia everything Pythagoras
 

@@ -24,6 +24,7 @@ fn need() -> Text {
 fn remark(judged: Verdict) -> Text {
   match judged {
     :unbegun => "A new sentence begins here."
+    :no_room => "No sentence fits on the digits that are left, so this is a good place to end."
     :unfinished => "This sentence can still be finished."
     :whole if not desk.is_at_end => "The other words stay on their digits."
     :whole if desk.advised.suggested.is_empty() =>

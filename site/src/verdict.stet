@@ -4,13 +4,15 @@ import ./lookahead { look_ahead }
 import ./poem { Poem }
 import ./words { Word }
 
-pub type Verdict = unbegun | unfinished | whole | stuck(at: Int)
+// There's no room if no sentence at all fits on the digits that are left.
+pub type Verdict = unbegun | no_room | unfinished | whole | stuck(at: Int)
 
 // Judges the sentence that `at` is in.
 pub fn judge(poem: Poem, at: Int) -> Verdict {
   frame = poem.frame(at)
-  if frame.placed.is_empty() { return :unbegun }
   match look_ahead(frame, lexicon.shelves) {
+    :dead_end(_) if frame.placed.is_empty() => :no_room
+    :sentence(_) if frame.placed.is_empty() => :unbegun
     :dead_end(place) => :stuck(poem.sentence_start(at) + place)
     :sentence(words) if words.size == frame.placed.count(word => word is not none) => :whole
     :sentence(_) => :unfinished
