@@ -197,7 +197,7 @@ fn carry_on(kind: Kind) -> State? {
   match kind.tag {
     :adverb => :described
     :setting => :situated
-    :preposition => :phrase(:object, :not_yet)
+    :preposition | :direction => :phrase(:object, :not_yet)
     :conjunction | :subordinator => :joined
     else => none
   }

@@ -89,6 +89,7 @@ table tag_for(heading: Str) -> Tag? {
   "frequency"                      => :frequency
   "degree"                         => :degree
   "preposition"                    => :preposition
+  "direction"                      => :direction
   "interjection"                   => :interjection
   "subordinator"                   => :subordinator
   "conjunction"                    => :conjunction

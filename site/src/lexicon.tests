@@ -42,6 +42,7 @@ expect not is_grammatical(
   each(
     "how I wish I could",
     "how sing",
+    "valleys into daydreams spin",
     "me sing",
     "owls follow she",
     "I is happy",

@@ -32,7 +32,7 @@ Hypatia Jupiter nothing October someone December Einstein everyone somebody Andr
 September something Archimedes Cassiopeia everything Pythagoras
 
 # verb
-go/went bow die nap/napped nod/nodded sit/sat come/came fade fall/fell flow glow leap rest rise/rose
+do/did go/went bow die nap/napped nod/nodded sit/sat come/came fade fall/fell flow glow leap rest rise/rose
 roam sigh soar stay swim/swam wait walk bloom dance drift float gleam laugh pause shine/shone
 sleep/slept smile swirl waltz arrive ascend giggle linger listen return ripple shiver travel tumble
 vanish wander flicker flutter glimmer glisten shimmer slumber sparkle stumble tremble twinkle
@@ -48,7 +48,7 @@ astonish befriend describe discover encircle outshine/outshone surround accompan
 entertain outnumber recognize transform translate appreciate illuminate rediscover strengthen
 
 # verb with or without an object
-do/did eat/ate fly/flew hum/hummed see/saw win/won bake burn call draw/drew grow/grew hear/heard
+eat/ate fly/flew hum/hummed see/saw win/won bake burn call draw/drew grow/grew hear/heard
 hide/hid melt open play read/read ring/rang sail sing/sang spin/spun turn begin/began break/broke
 build/built climb count drink/drank learn leave/left paint write/wrote answer awaken change divide
 follow forget/forgot gather notice recall unfold breathe explore scatter unravel continue dissolve
@@ -85,9 +85,11 @@ also never often still always rarely seldom usually sometimes frequently
 so too very quite almost rather utterly entirely strangely infinitely
 
 # preposition
-at by in on to for from into like near past upon with above after along below under across around
-before behind beside beyond inside toward within against beneath through without alongside
-throughout underneath
+at by in on for from like near upon with above below under around behind beside beyond inside
+within beneath without alongside underneath
+
+# direction
+to into past after along across before toward against through throughout
 
 # interjection
 O ah lo oh hey wow yes alas hush bravo hello eureka hooray goodbye farewell goodnight hallelujah

@@ -19,7 +19,11 @@ fn mark_after(poem: Poem, at: Int) -> Str {
     return if is_exclaimed { "!" } else { "." }
   }
 
-  if poem.word_at(at)?.kind.tag is some(:interjection) { "," } else { "" }
+  if is_interjection(poem, at) or is_interjection(poem, at + 1) { "," } else { "" }
+}
+
+fn is_interjection(poem: Poem, at: Int) -> Bool {
+  poem.word_at(at)?.kind.tag is some(:interjection)
 }
 
 // Each sentence has a line.

@@ -38,6 +38,7 @@ pub type Tag =
   | each         // each, another
   | several      // these, seven
   | preposition  // beneath
+  | direction    // toward
   | of
   | conjunction   // and
   | subordinator  // because
@@ -86,7 +87,7 @@ pub fn Word.part(self) -> Part {
     :adverb | :setting | :frequency | :degree | :negation => :adverb
     :subject(_) | :object | :pronoun(_) => :pronoun
     :a | :an | :the | :each | :several => :determiner
-    :preposition | :of => :preposition
+    :preposition | :direction | :of => :preposition
     :conjunction | :subordinator => :conjunction
     :interjection | :how => :exclamation
   }
