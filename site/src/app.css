@@ -3,6 +3,7 @@
 header { display: flex; flex-wrap: wrap; align-items: center; justify-content: space-between; gap: 0.7rem }
 h1 { margin: 0; color: #fbf1dc; font: italic 1.9rem/1.1 var(--font-heading) }
 hgroup p { margin: 0.2rem 0 0; color: var(--faint) }
+.actions { display: flex; flex-wrap: wrap }
 
 main { display: grid; flex: 1; grid-template-columns: 100%; gap: 1.6rem; min-height: 0 }
 .workbench { display: flex; flex-direction: column; gap: 0.7rem; min-height: 0 }

@@ -2,6 +2,7 @@ import widgets/shortcuts
 import widgets/toasts
 import widgets/tooltips
 import ./board { Board }
+import ./collection { Collection }
 import ./controls { Controls }
 import ./desk
 import ./sheet { Sheet }
@@ -31,6 +32,7 @@ view Page() {
         <h1>"Poems the Length of Pi"</h1>
         <p>"Each word has as many letters as its digit, and 0 means ten."</p>
       </hgroup>
+      <div class="actions"><Collection/></div>
     </header>
     <main>
       <div class="workbench">

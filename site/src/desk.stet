@@ -1,15 +1,23 @@
 // The poem that's being written, and the place in it where the next word goes.
 import random
+import storage
 import extra/undo
 import ./advice { Advice }
-import ./digits { max_words }
+import ./digits { Source, max_words }
 import ./lexicon
 import ./muse
+import ./notebook { Leaf, Notebook }
 import ./poem { Poem }
 import ./verdict
 import ./words { Word }
 
-pub var draft = how_i_wish()
+// Once another tab has written, Undo would erase its work.
+pub live saved = storage.slot("notebook", Notebook {}, on.outside_change: start_afresh())
+
+var open_id = @saved.value.last_used
+live leaf = @saved.value.open_at(@open_id)
+pub live draft = @leaf.poem
+
 pub var history = undo.History<Poem>.new(max_steps: 200)
 
 // The slot that was picked for editing, or none to carry on at the end.
@@ -48,13 +56,6 @@ pub live foreseen = if @considered is some(word) {
 }
 
 pub live stuck_places = verdict.stuck_places(@foreseen)
-
-fn how_i_wish() -> Poem {
-  opening = [Word("how", :how), Word("I", :subject(:i)), Word("wish", :verb(:plain, :maybe_clause))]
-  var begun = Poem(:pi)
-  for at, word in opening { _ = begun.place(at, word) }
-  begun
-}
 
 pub fn consider(take word: Word?) { @considered = word }
 
@@ -107,13 +108,48 @@ fn toggle_stop_at(at: Int) {
 fn commit(take edited: Poem) {
   if edited == @draft { return }
   @history.record(@draft)
-  @draft = edited
+  save(edited)
+}
+
+fn save(poem: Poem) {
+  changed = Leaf { id: @leaf.id, poem }
+  @open_id = changed.id
+  @saved.change(it => it.save(changed))
 }
 
 pub fn step_back() {
-  if @history.undo(edit @draft) { move_to(none) }
+  var earlier = copy @draft
+  if @history.undo(edit earlier) { save(earlier) }
+  move_to(none)
 }
 
 pub fn step_forward() {
-  if @history.redo(edit @draft) { move_to(none) }
+  var later = copy @draft
+  if @history.redo(edit later) { save(later) }
+  move_to(none)
+}
+
+pub fn begin_poem(source: Source) {
+  blank = Poem(source)
+  if blank == @draft { return }
+
+  // The opening poem may not have been saved yet.
+  save(@draft)
+  open_poem(@saved.change(it => it.add(blank)))
+}
+
+pub fn open_poem(id: Int) {
+  @open_id = id
+  @saved.change(it => it.last_used = id)
+  start_afresh()
+}
+
+pub fn delete_poem(id: Int) {
+  if id == @leaf.id { start_afresh() }
+  @saved.change(it => it.leaves.retain(other => other.id != id))
+}
+
+fn start_afresh() {
+  @history.clear()
+  move_to(none)
 }

@@ -17,9 +17,7 @@ pub view Sheet() {
         <div class="verse" class.long={@lines.size > 6 or @word_count > 50}>
           for i, line in @lines key i { <p>{line}</p> }
         </div>
-        <p class="colophon">
-          "{@word_count.with_noun("word", "words")} on the digits of {desk.draft.source.label()}"
-        </p>
+        <p class="colophon">{verse.colophon(desk.draft)}</p>
       </figcaption>
     </figure>
     <div class="take-away">

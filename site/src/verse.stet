@@ -35,3 +35,7 @@ pub fn lines(poem: Poem) -> List<Text> {
 
   text.trim().lines().map(line => "{line}")
 }
+
+pub fn colophon(poem: Poem) -> Text {
+  "{poem.word_count().with_noun("word", "words")} on the digits of {poem.source.label()}"
+}

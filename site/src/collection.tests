@@ -1,0 +1,86 @@
+import test_tabs { css, open_tab }
+import ./page_helpers { board, choose }
+
+with test_tabs
+
+test "birthdays start a poem of their own, and the one on pi is kept" {
+  tab = open_tab("/")
+  tab.click("Birthdays")
+  expect tab.is_disabled("Start the poem")
+  tab.type("Birthday 1", "1990-07-25")
+  tab.click("Add someone else")
+  tab.type("Birthday 2", "2004-10-03")
+  tab.click("Add someone else")
+  tab.type("How you write dates", "Month first")
+  expect tab.texts(css(".round b")).join("") == "72519901032004"
+  tab.click("Start the poem")
+  expect tab.texts(css(".digit"))[..16].join("") == "7251990103200472" and board(tab) == ""
+
+  tab.type("Type a word", "tonight we share a beautiful enchanted watermelon.")
+  expect board(tab) == "7tonight 2we 5share 1a 9beautiful 9enchanted 0watermelon."
+  expect tab.texts(css(".colophon")) == ["7 words on the digits of 7/25/1990 & 10/3/2004"]
+  expect tab.texts(css(".spiral-digit"))[..8].join("") == "72519901"
+
+  tab.click("My poems")
+  tab.click(css(".open", showing: "How I wish"))
+  expect board(tab) == "3how 1I 4wish" and tab.is_disabled("Undo")
+}
+
+test "canceling the birthdays changes nothing" {
+  tab = open_tab("/")
+  tab.click("Birthdays")
+  tab.type("Birthday 1", "1990-07-25")
+  tab.click("Cancel")
+  expect board(tab) == "3how 1I 4wish"
+}
+
+test "a reload comes back to the poem that was open" {
+  tab = open_tab("/")
+  tab.click("New poem")
+  choose(tab, "now")
+  tab.reload()
+  expect board(tab) == "3now"
+}
+
+test "asking twice for a new poem makes just one" {
+  tab = open_tab("/")
+  for _ in 0..2 { tab.click("New poem") }
+  tab.click("My poems")
+  expect tab.texts(css(".open span")) == ["An empty poem", "How I wish"]
+}
+
+test "deleting the open poem asks first, and then opens another" {
+  tab = open_tab("/")
+  tab.click("New poem")
+  choose(tab, "now")
+  tab.click("My poems")
+  tab.click("Delete Now")
+  tab.click("Cancel")
+  tab.click("Delete Now")
+  tab.click("Delete")
+  expect tab.texts(css(".open span")) == ["How I wish"]
+  tab.click("Close")
+  expect board(tab) == "3how 1I 4wish" and tab.is_disabled("Undo")
+}
+
+test "two tabs share a poem, and neither can undo the other's words" {
+  (first, second) = (open_tab("/"), open_tab("/"))
+  choose(first, "a")
+  choose(second, "comet")
+  expect board(first) == "3how 1I 4wish 1a 5comet" and first.is_disabled("Undo")
+}
+
+test "two tabs can write different poems at once" {
+  (first, second) = (open_tab("/"), open_tab("/"))
+  second.click("New poem")
+  choose(first, "a")
+  choose(second, "now")
+  expect board(first) == "3how 1I 4wish 1a" and board(second) == "3now"
+}
+
+test "writing goes on when the browser can't save" {
+  tab = open_tab("/")
+  tab.set_storage_full(true)
+  tab.type("Type a word", "a comet ")
+  expect board(tab) == "3how 1I 4wish 1a 5comet"
+}
