@@ -1,3 +1,4 @@
+import icons { Icon }
 import widgets/shortcuts
 import widgets/toasts
 import widgets/tooltips
@@ -6,6 +7,7 @@ import ./collection { Collection }
 import ./controls { Controls }
 import ./desk
 import ./sheet { Sheet }
+import ./sound
 import ./status { Status }
 import ./tray { Tray }
 
@@ -32,7 +34,7 @@ view Page() {
         <h1>"Poems the Length of Pi"</h1>
         <p>"Each word has as many letters as its digit, and 0 means ten."</p>
       </hgroup>
-      <div class="actions"><Collection/></div>
+      <div class="actions"><Collection/><SoundSwitch/></div>
     </header>
     <main>
       <div class="workbench">
@@ -46,4 +48,12 @@ view Page() {
     <toasts.ToastList/>
     <tooltips.Tooltips/>
   </div>
+}
+
+view SoundSwitch() {
+  live label = if sound.is_on { "Turn sound off" } else { "Turn sound on" }
+
+  <button class="ghost icon" aria-label={@label} data-tip={@label} on.click={sound.toggle()}>
+    <Icon name={if sound.is_on { icons.volume_2 } else { icons.volume_x }}/>
+  </button>
 }

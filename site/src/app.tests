@@ -1,9 +1,10 @@
 import test_tabs { css, open_tab }
+import ./page_helpers { open_muted }
 
 with test_tabs
 
 test "the page opens on HOW I WISH, and a suggested word carries it on" {
-  tab = open_tab("/")
+  tab = open_muted()
   expect tab.texts(css(".digit"))[..8] == ["3", "1", "4", "1", "5", "9", "2", "6"]
   expect tab.texts(css(".choice")) == ["I", "a"]
   tab.click(css(".choice", text: "a"))
@@ -11,4 +12,22 @@ test "the page opens on HOW I WISH, and a suggested word carries it on" {
   expect tab.texts(css(".current .digit")) == ["5"]
   expect tab.texts(css(".tray h3"))[..2] == ["Nouns", "Adjectives"]
   expect tab.texts(css(".choice")).all(text => text.size == 5)
+}
+
+test "the sound stays off once it's been turned off" {
+  tab = open_tab("/")
+  tab.click("Turn sound off")
+  tab.reload()
+  expect tab.is_visible("Turn sound on")
+}
+
+test "words that are placed together clack in one after another" {
+  set_time_limit(120s)
+  tab = open_tab("/")
+  tab.paste("Type a word", "I could ")
+  tab.type("Type a word", "hibernate ")
+  for (at, delay) in [(3, "0s"), (4, "0.16s"), (5, "0s")] {
+    style = tab.attribute(css("#place-{at} .arriving"), "style") else ""
+    expect style.contains("--delay: {delay}")
+  }
 }

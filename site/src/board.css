@@ -50,7 +50,9 @@
   text-transform: uppercase;
 }
 
-.block { z-index: 1; animation: slide-in 0.36s }
+.block { z-index: 1; animation: var(--slide, none), var(--jolt, none) }
+.struck { --jolt: jolt 0.18s 0.21s }
+.arriving { --slide: slide-in 0.36s var(--delay) backwards }
 
 .current .block { translate: 0 -3px; outline: 2px solid #fff }
 
@@ -105,6 +107,10 @@
   15% { opacity: 1 }
   60% { translate: 0; animation-timing-function: ease-out }
   78% { translate: 5px }
+}
+
+@keyframes jolt {
+  35% { translate: -3px; rotate: -1.5deg }
 }
 
 @media (width < 40rem) {

@@ -2,6 +2,8 @@
 import icons { Icon }
 import ./desk
 import ./digits { max_words }
+import ./sound
+import ./words { Word }
 
 const places_ahead = 26
 
@@ -32,27 +34,9 @@ view Place(at: Int) {
   >
     <span class="digit">"{desk.draft.source.digit(at)}"</span>
     if desk.draft.word_at(at) is some(word) {
-      <button
-        key={word.text}
-        class="plain block"
-        style.--paint={word.part().paint}
-        aria-label="Word {at + 1}: {word.text}"
-        aria-pressed={at == desk.cursor}
-        on.click={desk.pick(at)}
-      >
-        {word.text}
-      </button>
+      <Block key={word} at={at} word={word}/>
     } else {
-      <button
-        class="plain socket"
-        aria-label="Word {at + 1}: a space for {@letters.with_noun("letter", "letters")}"
-        tabindex={if at <= desk.draft.slots.size { 0 } else { -1 }}
-        on.click={desk.pick(at)}
-      >
-        if desk.foreseen.word_at(at) is some(word) {
-          <span class="foreseen" style.--paint={word.part().paint}>{word.text}</span>
-        }
-      </button>
+      <Socket at={at} letters={@letters}/>
     }
     if @is_stuck {
       <span class="barrier" role="img" aria-label="Dead end"><Icon name={icons.x}/></span>
@@ -61,4 +45,34 @@ view Place(at: Int) {
       <span class="stop" role="img" aria-label="Sentence ends">"."</span>
     }
   </li>
+}
+
+view Block(at: Int, word: Word) {
+  var turn = desk.arriving.find(at)
+
+  <button
+    class="plain block"
+    class.arriving={@turn is not none}
+    class.struck={desk.latest == at + 1}
+    style.--paint={word.part().paint}
+    style.--delay="{F64(@turn else 0) * sound.time_between_blocks}s"
+    aria-label="Word {at + 1}: {word.text}"
+    aria-pressed={at == desk.cursor}
+    on.click={desk.pick(at)}
+  >
+    {word.text}
+  </button>
+}
+
+view Socket(at: Int, letters: Int) {
+  <button
+    class="plain socket"
+    aria-label="Word {at + 1}: a space for {letters.with_noun("letter", "letters")}"
+    tabindex={if at <= desk.draft.slots.size { 0 } else { -1 }}
+    on.click={desk.pick(at)}
+  >
+    if desk.foreseen.word_at(at) is some(word) {
+      <span class="foreseen" style.--paint={word.part().paint}>{word.text}</span>
+    }
+  </button>
 }

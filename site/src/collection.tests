@@ -1,10 +1,10 @@
-import test_tabs { css, open_tab }
-import ./page_helpers { board, choose }
+import test_tabs { css }
+import ./page_helpers { board, choose, open_muted }
 
 with test_tabs
 
 test "birthdays start a poem of their own, and the one on pi is kept" {
-  tab = open_tab("/")
+  tab = open_muted()
   tab.click("Birthdays")
   expect tab.is_disabled("Start the poem")
   tab.type("Birthday 1", "1990-07-25")
@@ -27,7 +27,7 @@ test "birthdays start a poem of their own, and the one on pi is kept" {
 }
 
 test "canceling the birthdays changes nothing" {
-  tab = open_tab("/")
+  tab = open_muted()
   tab.click("Birthdays")
   tab.type("Birthday 1", "1990-07-25")
   tab.click("Cancel")
@@ -35,7 +35,7 @@ test "canceling the birthdays changes nothing" {
 }
 
 test "a reload comes back to the poem that was open" {
-  tab = open_tab("/")
+  tab = open_muted()
   tab.click("New poem")
   choose(tab, "now")
   tab.reload()
@@ -43,14 +43,14 @@ test "a reload comes back to the poem that was open" {
 }
 
 test "asking twice for a new poem makes just one" {
-  tab = open_tab("/")
+  tab = open_muted()
   for _ in 0..2 { tab.click("New poem") }
   tab.click("My poems")
   expect tab.texts(css(".open span")) == ["An empty poem", "How I wish"]
 }
 
 test "deleting the open poem asks first, and then opens another" {
-  tab = open_tab("/")
+  tab = open_muted()
   tab.click("New poem")
   choose(tab, "now")
   tab.click("My poems")
@@ -64,14 +64,14 @@ test "deleting the open poem asks first, and then opens another" {
 }
 
 test "two tabs share a poem, and neither can undo the other's words" {
-  (first, second) = (open_tab("/"), open_tab("/"))
+  (first, second) = (open_muted(), open_muted())
   choose(first, "a")
   choose(second, "comet")
   expect board(first) == "3how 1I 4wish 1a 5comet" and first.is_disabled("Undo")
 }
 
 test "two tabs can write different poems at once" {
-  (first, second) = (open_tab("/"), open_tab("/"))
+  (first, second) = (open_muted(), open_muted())
   second.click("New poem")
   choose(first, "a")
   choose(second, "now")
@@ -79,7 +79,7 @@ test "two tabs can write different poems at once" {
 }
 
 test "writing goes on when the browser can't save" {
-  tab = open_tab("/")
+  tab = open_muted()
   tab.set_storage_full(true)
   tab.type("Type a word", "a comet ")
   expect board(tab) == "3how 1I 4wish 1a 5comet"

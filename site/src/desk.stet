@@ -8,6 +8,7 @@ import ./lexicon
 import ./muse
 import ./notebook { Leaf, Notebook }
 import ./poem { Poem }
+import ./sound
 import ./verdict
 import ./words { Word }
 
@@ -28,6 +29,9 @@ var considered: Word? = none
 
 // Where the latest word was placed, until the cursor is moved.
 pub var latest: Int? = none
+
+// The places whose blocks are sliding in together, in the order that they arrive.
+pub var arriving: List<Int> = []
 
 // This gives each visit its own order of words in the tray.
 pub var seed = Random.below(1_000_000)
@@ -108,7 +112,20 @@ fn toggle_stop_at(at: Int) {
 fn commit(take edited: Poem) {
   if edited == @draft { return }
   @history.record(@draft)
+  for at, slot in edited.slots {
+    if slot.word is not none and slot.word != @draft.word_at(at) { slide_in(at) }
+  }
+
   save(edited)
+}
+
+action slide_in(at: Int) {
+  restart if running
+
+  sound.clack(@draft.source.letters(at), @arriving.size)
+  @arriving.push(at)
+  await next_draw()
+  @arriving.clear()
 }
 
 fn save(poem: Poem) {

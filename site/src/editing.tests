@@ -1,10 +1,10 @@
-import test_tabs { css, open_tab }
-import ./page_helpers { board, choose, select }
+import test_tabs { css }
+import ./page_helpers { board, choose, open_muted, select }
 
 with test_tabs
 
 test "taking a word from the middle leaves the later words on their digits" {
-  tab = open_tab("/")
+  tab = open_muted()
   select(tab, 1)
   tab.click("Take out")
   expect board(tab) == "3how 1 4wish" and tab.is_disabled("Take out")
@@ -14,21 +14,21 @@ test "taking a word from the middle leaves the later words on their digits" {
 }
 
 test "a selected word is swapped in place" {
-  tab = open_tab("/")
+  tab = open_muted()
   select(tab, 0)
   choose(tab, "now")
   expect board(tab) == "3now 1I 4wish"
 }
 
 test "a place past the end, or a second click, goes back to the end" {
-  tab = open_tab("/")
+  tab = open_muted()
   select(tab, 0)
   select(tab, each(0, 9))
   expect tab.attribute(css(".current"), "id") == "place-3"
 }
 
 test "a full stop goes on and comes off" {
-  tab = open_tab("/")
+  tab = open_muted()
   tab.click("Full stop")
   expect board(tab) == "3how 1I 4wish."
   tab.click("Remove full stop")
@@ -36,7 +36,7 @@ test "a full stop goes on and comes off" {
 }
 
 test "the poem can be emptied, and each edit undone and redone" {
-  tab = open_tab("/")
+  tab = open_muted()
   expect tab.is_disabled("Undo")
   for _ in 0..3 { tab.click("Take out") }
   expect board(tab) == "" and tab.is_disabled("Take out") and tab.is_disabled("Full stop")
@@ -48,7 +48,7 @@ test "the poem can be emptied, and each edit undone and redone" {
 }
 
 test "a surprise finishes the sentence, and is undone in one step" {
-  tab = open_tab("/")
+  tab = open_muted()
   choose(tab, "a")
   tab.click("Surprise me")
   expect board(tab).starts_with("3how 1I 4wish 1a 5") and board(tab).ends_with(".")

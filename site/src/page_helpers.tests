@@ -1,5 +1,12 @@
 import test_tabs { BrowserTab, css }
 
+// The simulated browser has no sound, so a test that makes any moves to Chromium, which is slower.
+pub fn open_muted() -> BrowserTab {
+  tab = test_tabs.open_tab("/")
+  if tab.is_visible("Turn sound off") { tab.click("Turn sound off") }
+  tab
+}
+
 // Each place up to the last word, as its digit and then its word, as in "3how 1 4wish."
 pub fn board(tab: BrowserTab) -> Text {
   places = tab.texts(css(".place")).map(text => text.replace(" ", ""))

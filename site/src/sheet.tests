@@ -1,10 +1,10 @@
-import test_tabs { css, open_tab }
-import ./page_helpers { select }
+import test_tabs { css }
+import ./page_helpers { open_muted, select }
 
 with test_tabs
 
 test "the spiral has each word on its own digit's arc, even after a gap" {
-  tab = open_tab("/")
+  tab = open_muted()
   tab.type("Type a word", "I could hibernate. we ")
   select(tab, 2)
   tab.click("Take out")
@@ -16,14 +16,14 @@ test "the spiral has each word on its own digit's arc, even after a gap" {
 }
 
 test "the poem can be copied as text" {
-  tab = open_tab("/")
+  tab = open_muted()
   tab.type("Type a word", ". I dance.")
   tab.click("Copy text")
   expect tab.copied() == "How I wish!\nI dance."
 }
 
 test "the spiral can be saved as a picture" {
-  tab = open_tab("/")
+  tab = open_muted()
   tab.click("Save SVG")
   [file] = tab.downloads() else panic("expected one file")
   picture = file.text()
@@ -32,7 +32,7 @@ test "the spiral can be saved as a picture" {
 }
 
 test "only the sheet is printed" {
-  tab = open_tab("/")
+  tab = open_muted()
   controls = [css("h1"), css(".board"), css(".tray"), css(".take-away")]
   expect controls.all(control => tab.is_visible(control))
   tab.set_printing(true)

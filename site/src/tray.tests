@@ -1,10 +1,10 @@
-import test_tabs { css, open_tab }
-import ./page_helpers { board, choose, open_rows }
+import test_tabs { css }
+import ./page_helpers { board, choose, open_muted, open_rows }
 
 with test_tabs
 
 test "pointing at a word shows a way to finish, and changes nothing" {
-  tab = open_tab("/")
+  tab = open_muted()
   tab.hover(css(".choice", text: "a"))
   expect tab.texts(css(".foreseen")).map(text => text.size) == [1, 5, 9]
   tab.hover(css("h1"))
@@ -12,18 +12,19 @@ test "pointing at a word shows a way to finish, and changes nothing" {
 }
 
 test "a dead end is set apart, and shows where it gets stuck" {
-  tab = open_tab("/")
+  tab = open_muted()
   for _ in 0..3 { tab.click("Take out") }
   open_rows(tab)
   expect tab.texts(css(".choice.block")).has("how")
     and not tab.texts(css(".choice.block")).has("the")
+  tab.hover(css(".choice", text: "how"))
   expect tab.count(css(".place.stuck")) == 0
   tab.hover(css(".dead-end", text: "the"))
   expect tab.attribute(css(".place.stuck"), "id") == "place-1"
 }
 
 test "a dead end can be taken anyway, and a full stop gets out of it" {
-  tab = open_tab("/")
+  tab = open_muted()
   for _ in 0..3 { tab.click("Take out") }
   choose(tab, "the")
   expect tab.has_text(css(".status-line"), "Dead end: the grammar can't get past word 2.")
@@ -35,7 +36,7 @@ test "a dead end can be taken anyway, and a full stop gets out of it" {
 }
 
 test "a row opens to show as many more words as it said" {
-  tab = open_tab("/")
+  tab = open_muted()
   choose(tab, "a")
   before = tab.count(css(".choice"))
   tab.click("9 more nouns")

@@ -1,19 +1,19 @@
-import test_tabs { css, open_tab }
-import ./page_helpers { board, choose, select }
+import test_tabs { css }
+import ./page_helpers { board, choose, open_muted, select }
 
 with test_tabs
 
 const field = "Type a word"
 
 test "a whole line can be typed or pasted" {
-  tab = open_tab("/")
+  tab = open_muted()
   tab.type(field, "i COULD recollect pi, easily today. ")
   expect board(tab) == "3how 1I 4wish 1I 5could 9recollect 2pi 6easily 5today."
   expect tab.value(field) == "" and tab.count(css(".place.stuck")) == 0
 }
 
 test "a word of the wrong length bounces off, and holds back the words after it" {
-  tab = open_tab("/")
+  tab = open_muted()
   tab.type(field, "a moon could ")
   expect board(tab) == "3how 1I 4wish 1a" and tab.value(field) == "moon could "
   expect tab.texts(css(".status-line"))
@@ -21,14 +21,14 @@ test "a word of the wrong length bounces off, and holds back the words after it"
 }
 
 test "only letters count" {
-  tab = open_tab("/")
+  tab = open_muted()
   tab.type(field, "I {each("can't", "café", "12345")} ")
   expect board(tab) == "3how 1I 4wish 1I"
   expect tab.has_text(css(".status-line"), "only have the letters A to Z")
 }
 
 test "typing narrows the tray, and choosing clears the field" {
-  tab = open_tab("/")
+  tab = open_muted()
   tab.type(field, "a Cl")
   expect tab.texts(css(".choice.block")) == ["clock", "cloud"]
   expect tab.texts(css(".dead-end")) == ["climb"]
@@ -37,7 +37,7 @@ test "typing narrows the tray, and choosing clears the field" {
 }
 
 test "Enter places a word, and Backspace in an empty field takes it out" {
-  tab = open_tab("/")
+  tab = open_muted()
   tab.type(field, "a")
   tab.press_in(field, "enter")
   expect board(tab) == "3how 1I 4wish 1a"
@@ -47,7 +47,7 @@ test "Enter places a word, and Backspace in an empty field takes it out" {
 }
 
 test "a typed full stop goes after the word that it was typed after" {
-  tab = open_tab("/")
+  tab = open_muted()
   tab.type(field, "I dance ")
   select(tab, 2)
   tab.type(field, "sing...")
@@ -55,7 +55,7 @@ test "a typed full stop goes after the word that it was typed after" {
 }
 
 test "a word of one's own is placed once it has a part of speech" {
-  tab = open_tab("/")
+  tab = open_muted()
   tab.type(field, "a zebra hesitated.")
   expect board(tab) == "3how 1I 4wish 1a"
   expect tab.texts(css(".use:has(.block) small"))
