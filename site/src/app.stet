@@ -3,6 +3,7 @@ import widgets/shortcuts
 import widgets/toasts
 import widgets/tooltips
 import ./board { Board }
+import ./choice { HeldBlock }
 import ./collection { Collection }
 import ./controls { Controls }
 import ./desk
@@ -45,6 +46,7 @@ view Page() {
       </div>
       <Sheet/>
     </main>
+    <HeldBlock/>
     <toasts.ToastList/>
     <tooltips.Tooltips/>
   </div>

@@ -21,3 +21,13 @@
 }
 
 .dead-end :global(svg) { width: 0.7rem; color: var(--alarm) }
+
+.held {
+  position: fixed;
+  z-index: 10;
+  align-content: center;
+  translate: -50% -60%;
+  rotate: -4deg;
+  scale: 1.2;
+  pointer-events: none;
+}

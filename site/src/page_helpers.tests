@@ -21,11 +21,10 @@ pub fn open_rows(tab: BrowserTab) {
   }
 }
 
-// The pointer is moved away afterward, so that it doesn't rest on one of the next words.
+// This uses the keyboard, since a press that might become a drag needs Chromium too.
 pub fn choose(tab: BrowserTab, text: Str) {
   open_rows(tab)
-  tab.click(css(".choice", text: text))
-  tab.hover(css("h1"))
+  tab.press_in(css(".choice", text: text), "enter")
 }
 
 pub fn select(tab: BrowserTab, at: Int) { tab.click(css("#place-{at} button")) }
