@@ -4,6 +4,7 @@ import storage
 import extra/undo
 import ./advice { Advice }
 import ./digits { Source, max_words }
+import ./entry
 import ./lexicon
 import ./muse
 import ./notebook { Leaf, Notebook }
@@ -82,6 +83,18 @@ pub fn place(word: Word) {
   commit(edited)
 }
 
+pub fn place_typed(word: Word) {
+  at = @cursor
+  place(word)
+  reread(at - 1)
+}
+
+// This is part of the edit before it, so it isn't a step of its own for Undo.
+fn reread(at: Int) {
+  var edited = copy @draft
+  if entry.better_meaning(edited, at) is some(word) and edited.place(at, word) { save(edited) }
+}
+
 pub fn finish_sentence() {
   var edited = @draft, rng = random.new(Random.below(1_000_000_000))
   muse.finish_sentence(edit edited, @cursor, edit rng)
@@ -107,6 +120,7 @@ fn toggle_stop_at(at: Int) {
   var edited = @draft
   edited.toggle_stop(at)
   commit(edited)
+  reread(at)
 }
 
 fn commit(take edited: Poem) {

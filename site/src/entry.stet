@@ -33,6 +33,14 @@ pub fn read_entry(text: Str, poem: Poem, at: Int) -> Entry {
   :listed(meanings.first_where(word => not verdict.is_dead_end(copy poem, at, word)) else first)
 }
 
+// What a typed word meant may only be clear from what comes next, as with "love me" and "love
+// fades". If the sentence is stuck, this finds another meaning of the word at `at` that frees it.
+pub fn better_meaning(poem: Poem, at: Int) -> Word? {
+  word = try poem.word_at(at)
+  if verdict.judge(poem, at) is not :stuck(_) { return none }
+  lexicon.look_up(word.text).first_where(other => not verdict.is_dead_end(copy poem, at, other))
+}
+
 // The word that's typed before a space or a punctuation mark, and what's left after that.
 pub data Piece { text: Text, has_stop: Bool, rest: Text }
 

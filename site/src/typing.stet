@@ -29,7 +29,7 @@ fn take_in(text: Str) {
   @was_refused = false
   while entry.first_piece(@typed) is some(piece) {
     if @entered is some(:listed(word)) {
-      desk.place(word)
+      desk.place_typed(word)
     } else if not piece.text.is_empty() {
       @was_refused = true
       return

@@ -63,3 +63,18 @@ test "a word of one's own is placed once it has a part of speech" {
   tab.click("zebra as a noun, like river")
   expect board(tab) == "3how 1I 4wish 1a 5zebra 9hesitated."
 }
+
+test "a typed word takes the meaning that the rest of its sentence needs" {
+  tab = open_muted()
+  tab.type(
+    field,
+    "I could recollect pi. follow. dream the {each("river vanished", "quiet universe hesitated")}.",
+  )
+  expect tab.value(field) == "" and tab.count(css(".place.stuck")) == 0
+}
+
+test "a full stop can change a word's meaning too" {
+  tab = open_muted()
+  tab.type(field, "I could recollect pi. tigers adore her.")
+  expect board(tab).ends_with("5adore 3her.") and tab.count(css(".place.stuck")) == 0
+}
