@@ -15,6 +15,11 @@
   body { background: #15302f radial-gradient(120% 50rem at 30% 0, #204644, transparent) no-repeat }
 }
 
+dialog { background: #16302f }
+dialog h2 { font: italic 1.5rem var(--font-heading) }
+
+button:not(.plain, .ghost, .primary, .danger) { background: #ffffff17 }
+button:not(.plain, .ghost, .primary, .danger):enabled:hover { background: #ffffff2b }
 button.primary:enabled { border-color: var(--brass); background: var(--brass); color: var(--ink) }
 
 /* A painted wooden block, in the tray or on the board. */

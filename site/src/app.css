@@ -18,6 +18,12 @@ main { display: grid; flex: 1; grid-template-columns: 100%; gap: 1.6rem; min-hei
   main { grid-template: 100% / minmax(0, 1fr) minmax(0, 0.56fr) }
 }
 
+@media (width < 40rem) {
+  h1 { font-size: 1.6rem }
+  hgroup p { font-size: 0.8rem }
+  .actions :global(> button) { padding-inline: 0.45rem }
+}
+
 @media print {
   header, .workbench { display: none }
 }

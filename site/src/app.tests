@@ -31,3 +31,18 @@ test "words that are placed together clack in one after another" {
     expect style.contains("--delay: {delay}")
   }
 }
+
+test "on a phone the page fits, and the buttons stay where they are" {
+  set_time_limit(120s)
+  tab = open_muted()
+  tab.resize(360, 740)
+  before = tab.bounding_box("Surprise me")
+  tab.click("Surprise me")
+  expect tab.bounding_box("Surprise me") == before
+  expect not tab.overflows_horizontally(css("html"))
+}
+
+test "random use never breaks the page" {
+  set_time_limit(120s)
+  open_muted().run_random_steps(60)
+}

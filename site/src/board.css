@@ -113,6 +113,12 @@
   35% { translate: -3px; rotate: -1.5deg }
 }
 
-@media (width < 40rem) {
+/* In one column, the poem stays in sight while the tray is scrolled. */
+@media (width < 62rem) and (height >= 34rem) {
+  .board { position: sticky; z-index: 3; top: 3px }
+}
+
+@media (width < 40rem), (height < 44rem) {
   .board { --row: 4rem; --letter: 0.68rem; padding: 0 0.6rem }
+  .current .digit { font-size: 1.25rem }
 }

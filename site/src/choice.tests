@@ -37,7 +37,6 @@ test "a block that's dragged away and back isn't placed" {
 }
 
 test "a double click places one word" {
-  test_tabs.browser_only()
   tab = open_muted()
   tab.double_click(css(".choice", text: "I"))
   expect tab.texts(css(".board .block")) == ["how", "I", "wish", "I"]

@@ -14,6 +14,7 @@ pub view Controls() {
   <div class="controls">
     <WordField/>
     <button
+      class="full-stop"
       class.primary={desk.judged is :whole and desk.is_at_end}
       disabled={desk.draft.slots.is_empty()}
       on.click={desk.toggle_stop()}

@@ -13,6 +13,7 @@
 @media screen {
   .paper {
     flex: 1;
+    align-content: safe center;
     padding: 0.8rem 0.8rem 1.4rem;
     overflow-y: auto;
     border-radius: 3px;

@@ -36,8 +36,8 @@ view Segment(poem: Poem, wound: Coil, at: Int) {
     id="arc-{at}"
     d={wound.path(span)}
     fill="none"
-    stroke={word?.part().paint else "#e4d8c0"}
-    stroke-width={wound.scale * if word is none { 0.16 } else { band_width }}
+    stroke={word?.part().paint else "#f0e8d5"}
+    stroke-width={band_width * wound.scale}
   />
   <text
     class="spiral-digit"

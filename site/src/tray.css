@@ -1,5 +1,7 @@
 .tray {
+  display: flex;
   flex: 1;
+  flex-direction: column;
   min-height: 9rem;
   padding: 0.4rem 1rem;
   overflow-y: auto;

@@ -3,6 +3,7 @@ import random
 import ./choice { Choice }
 import ./desk
 import ./entry { Use }
+import ./tips { Tips }
 import ./typing
 import ./verdict
 import ./words { Letters, Part, Word }
@@ -31,6 +32,7 @@ pub view Tray() {
         <Row title="Dead ends" offered={@dead_ends} lines={1} is_dead_end={true}/>
       }
     </div>
+    if desk.draft.slots.size < 6 { <Tips/> }
   </div>
 }
 
