@@ -2,8 +2,9 @@
 // remembers of the words so far.
 import ./words { Form, Kind, Person, Takes, Word }
 
-// What a noun phrase is for. An aside describes the subject, as in "the sound of rain fades".
-pub type Role = subject | aside(Person) | object
+// What a noun phrase is for. An aside describes the subject, as in "the sound of rain fades". A
+// likeness says what a singular subject is, so it can't be plural.
+pub type Role = subject | aside(Person) | object | likeness
 
 // How a noun phrase began, which decides the nouns that can end it.
 pub type Opener = not_yet | a | an | the | one | many | adjective
@@ -18,8 +19,8 @@ pub type State =
   | after_adverb(Person)   // she softly …
   | after_modal            // she could …
   | infinitive             // she could never …
-  | after_be               // she is …
-  | complement             // she is not …
+  | after_be(Person)       // she is …
+  | complement(Person)     // she is not …
   | after_degree           // she is very …
   | maybe_object           // she sings
   | maybe_clause           // she hopes
@@ -72,8 +73,8 @@ pub fn follow(state: State, kind: Kind) -> State? {
     :after_adverb(person) => main_verb(person, kind)
     :after_modal if kind.tag is :negation | :frequency | :adverb => :infinitive
     :after_modal | :infinitive => plain_verb(kind)
-    :after_be if kind.tag is :negation | :frequency => :complement
-    :after_be | :complement => begin_complement(kind)
+    :after_be(person) if kind.tag is :negation | :frequency => :complement(person)
+    :after_be(person) | :complement(person) => begin_complement(person, kind)
     :after_degree => if kind.tag is :adjective { :described } else { none }
     :maybe_object => begin_phrase(:object, kind) else carry_on(kind)
     :maybe_clause => begin_phrase(:subject, kind) else carry_on(kind)
@@ -108,7 +109,7 @@ fn begin_phrase(role: Role, kind: Kind) -> State? {
     :an => :phrase(role, :an)
     :the => :phrase(role, :the)
     :each => :phrase(role, :one)
-    :several => :phrase(role, :many)
+    :several if role is not :likeness => :phrase(role, :many)
     :name => end_with_pronoun(role, :one)
     :pronoun(person) => end_with_pronoun(role, person)
     :subject(person) if role is :subject => :after_subject(person)
@@ -124,6 +125,7 @@ fn continue_phrase(role: Role, opener: Opener, kind: Kind) -> State? {
   match kind.tag {
     :adjective => :phrase(role, if is_article { :one } else { opener })
     :noun if opener is :a | :an | :one | :the => end_with_noun(role, :one)
+    :plural if role is :likeness => none
     :plural if opener is :many | :the | :adjective => end_with_noun(role, :many)
     :mass if opener is :the | :adjective => end_with_noun(role, :one)
     else => none
@@ -134,7 +136,7 @@ fn end_with_noun(role: Role, person: Person) -> State {
   match role {
     :subject => :after_noun(person)
     :aside(subject) => :after_subject(subject)
-    :object => :after_object
+    :object | :likeness => :after_object
   }
 }
 
@@ -143,7 +145,7 @@ fn end_with_pronoun(role: Role, person: Person) -> State {
   match role {
     :subject => :after_subject(person)
     :aside(subject) => :after_subject(subject)
-    :object => :complete
+    :object | :likeness => :complete
   }
 }
 
@@ -151,8 +153,8 @@ fn begin_predicate(person: Person, kind: Kind) -> State? {
   match kind.tag {
     :adverb | :frequency => :after_adverb(person)
     :modal => :after_modal
-    :be(agrees_with) if agrees_with == person => :after_be
-    :was if person != :many => :after_be
+    :be(agrees_with) if agrees_with == person => :after_be(person)
+    :was if person != :many => :after_be(person)
     else => main_verb(person, kind)
   }
 }
@@ -164,7 +166,7 @@ fn main_verb(person: Person, kind: Kind) -> State? {
 fn plain_verb(kind: Kind) -> State? {
   match kind.tag {
     :verb(:plain, takes) => after_verb(takes)
-    :plain_be => :complement
+    :plain_be => :complement(:many)
     else => none
   }
 }
@@ -183,12 +185,12 @@ table after_verb(takes: Takes) -> State {
   :maybe_clause => :maybe_clause
 }
 
-fn begin_complement(kind: Kind) -> State? {
+fn begin_complement(person: Person, kind: Kind) -> State? {
   match kind.tag {
     :adjective => :described
     :degree => :after_degree
     :preposition => :phrase(:object, :not_yet)
-    else => begin_phrase(:object, kind)
+    else => begin_phrase(if person is :many { :object } else { :likeness }, kind)
   }
 }
 

@@ -34,6 +34,7 @@ expect is_grammatical(
     "O follow me into an endless night",
     "tonight we are not lonely because she brought honey",
     "seven owls never sleep and I am happy",
+    "we are rivers and you are a star",
     "you could be my lighthouse",
   )
 )
@@ -42,6 +43,7 @@ expect not is_grammatical(
   each(
     "how I wish I could",
     "how sing",
+    "a kingfisher is hands",
     "valleys into daydreams spin",
     "me sing",
     "owls follow she",
