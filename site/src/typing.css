@@ -1,4 +1,4 @@
-form { display: block; flex: 1 1 11rem; max-width: none }
+form { display: block; flex: 1 1 8rem; min-width: 0; max-width: none }
 input { width: 100%; background: #0c1f21; font: 1.05rem var(--font-heading) }
 
 .refused { animation: bounce-off 0.3s }
