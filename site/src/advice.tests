@@ -1,3 +1,5 @@
+import time
+import ./verdict
 import ./helpers { birthday, poem_of, word }
 
 fn advice_after(text: Str) -> Advice {
@@ -38,4 +40,33 @@ test "a full stop never strands a poem on pi" {
 test "nor does it on an awkward birthday" {
   source = birthday(each("2011-11-11", "2000-01-01", "2022-02-22", "2010-10-10", "1911-11-11"))
   for start in 0..8 { expect can_begin_at(source, start) }
+}
+
+type Edit = append(choice: u8) | swap(at: u8, choice: u8) | lift(at: u8) | stop(at: u8)
+
+// Takes a suggestion, and then really finishes its sentence on a copy of the poem.
+fn follow_advice(edit poem: Poem, at: Int, choice: Int) {
+  suggested = advise(poem, at, lexicon.shelves).suggested
+  if suggested.is_empty() { return }
+  expect poem.place(at, suggested[choice % suggested.size])
+  sentence = verdict.with_ending(copy poem, at, 0).frame(at).placed
+  expect not sentence.has(none) and grammar.is_sentence(sentence.filter_map(placed => placed))
+}
+
+test "after any edits, a suggestion never leads to a dead end" (
+  edits: [Edit; 8],
+  born: time.Date?,
+) {
+  set_time_limit(120s)
+  var poem = Poem(if born is some(date) { birthday("{date}") } else { :pi })
+  for at in 0..4 { follow_advice(edit poem, poem.slots.size, at) }
+  for step in edits {
+    places = poem.slots.size + 1
+    match step {
+      :append(choice) => follow_advice(edit poem, places - 1, choice)
+      :swap(at, choice) => follow_advice(edit poem, at % places, choice)
+      :lift(at) => poem.lift(at % places)
+      :stop(at) => poem.toggle_stop(at % places)
+    }
+  }
 }

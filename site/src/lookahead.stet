@@ -14,6 +14,9 @@ pub fn Frame.word_at(self, at: Int) -> Word? {
 
 pub fn Frame.with_word(self, at: Int, word: Word) -> Frame {
   require 0 <= at <= @placed.size and at < max_words
+  claim result.lengths == @lengths and result.placed.size == max(@placed.size, at + 1)
+  claim result.word_at(at) == word
+  claim every other: Int { other == at or result.word_at(other) == @word_at(other) }
 
   var placed = copy @placed
   if at == placed.size { placed.push(word) } else { placed[at] = word }
