@@ -61,6 +61,8 @@ fn obstacle(frame: Frame, at: Int, shelf: Shelf, shelves: [Shelf]) -> Int? {
       == can_finish(frame.with_word(at, sample), shelves)
   } by {
     can_swap(frame, at, sample, word, shelves)
+
+    // The swap works backward too, so the sample's dead end is the whole shelf's.
     can_swap(frame, at, word, sample, shelves)
   }
 
