@@ -56,3 +56,22 @@ test "a surprise finishes the sentence, and is undone in one step" {
   tab.click("Undo")
   expect board(tab) == "3how 1I 4wish 1a"
 }
+
+test "the status line follows the cursor and the sentence" {
+  tab = open_muted()
+  line = css(".status-line")
+  expect tab.texts(line) == ["Next: 1 letter. That's a sentence. Give it a full stop, or carry on."]
+  select(tab, 0)
+  expect tab.texts(line) == ["Swap “how”: 3 letters. The other words stay on their digits."]
+  tab.click("Take out")
+  expect tab.texts(line) == ["Fill the gap: 3 letters. This sentence can still be finished."]
+}
+
+test "when nothing can follow a sentence, the tray offers to end it" {
+  tab = open_muted()
+  select(tab, 2)
+  choose(tab, "sigh")
+  expect tab.has_text(css(".status-line"), "Nothing can follow this sentence")
+  tab.click("End the sentence here")
+  expect board(tab) == "3how 1I 4sigh."
+}

@@ -38,3 +38,28 @@ test "only the sheet is printed" {
   tab.set_printing(true)
   expect tab.is_visible(css("#spiral")) and not controls.any(control => tab.is_visible(control))
 }
+
+// The length of a path, by the straight lines between the ends of its arcs.
+fn rough_length(path: Str) -> F64 {
+  ends = path.split('A')
+    .list()
+    .map(part => part.words().list().reversed().filter_map(text => text.to_float()))
+  var length = 0.0
+  for i in 1..ends.size {
+    length += (ends[i][0] - ends[i - 1][0]).hypot(ends[i][1] - ends[i - 1][1])
+  }
+
+  length
+}
+
+test "an arc grows with its digit, and a zero's has room for ten letters" {
+  tab = open_muted()
+  tab.click("Birthdays")
+  tab.type("Birthday 1", "1990-07-25")
+  tab.click("Start the poem")
+  [one, nine, zero] = [17, 18, 20].map(
+    at => rough_length(tab.attribute(css("#arc-{at}"), "d") else "")
+  ) else panic("three arcs")
+  letter = (nine - one) / 8.0
+  expect ((zero - one) / letter).round() == 9.0
+}
