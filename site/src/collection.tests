@@ -84,3 +84,18 @@ test "writing goes on when the browser can't save" {
   tab.type("Type a word", "a comet ")
   expect board(tab) == "3how 1I 4wish 1a 5comet"
 }
+
+test "each new poem leaves all the earlier ones as they were" {
+  tab = open_muted()
+  for text in ["now", "may", "see", "hum"] {
+    tab.click("New poem")
+    tab.type("Type a word", "{text} ")
+  }
+
+  tab.reload()
+  tab.click("My poems")
+  expect tab.texts(css(".open span")) == ["Hum", "See", "May", "Now", "How I wish"]
+  tab.click("Delete May")
+  tab.click("Delete")
+  expect tab.texts(css(".open span")) == ["Hum", "See", "Now", "How I wish"]
+}

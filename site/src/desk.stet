@@ -14,7 +14,7 @@ import ./verdict
 import ./words { Word }
 
 // Once another tab has written, Undo would erase its work.
-pub live saved = storage.slot("notebook", Notebook {}, on.outside_change: start_afresh())
+pub live saved = storage.slot("notebook", Notebook(), on.outside_change: start_afresh())
 
 var open_id = @saved.value.last_used
 live leaf = @saved.value.open_at(@open_id)
@@ -171,13 +171,13 @@ pub fn begin_poem(source: Source) {
 
 pub fn open_poem(id: Int) {
   @open_id = id
-  @saved.change(it => it.last_used = id)
+  @saved.change(it => it.bookmark(id))
   start_afresh()
 }
 
 pub fn delete_poem(id: Int) {
   if id == @leaf.id { start_afresh() }
-  @saved.change(it => it.leaves.retain(other => other.id != id))
+  @saved.change(it => it.remove(id))
 }
 
 fn start_afresh() {

@@ -6,18 +6,33 @@ import ./words { Word }
 
 pub data Leaf { key id: Int, poem: Poem }
 
-pub data Notebook { leaves: List<Leaf> = [], last_used: Int = 0, next_id: Int = 1 }
+// Other files can't write these fields, so a poem is only changed or lost in the ways claimed here.
+pub type Notebook {
+  pub readonly leaves: List<Leaf> = [],
+  pub readonly last_used: Int = 0,
+  next_id: Int = 1,
+}
+  claim every method except [save, remove] { @leaves.starts_with(old @leaves) }
+
 pub Notebook is Json
+
+pub fn Notebook.new() -> Notebook { Notebook {} }
 
 // If that leaf has been deleted, this gives the newest. An empty notebook opens on HOW I WISH.
 pub fn Notebook.open_at(self, id: Int) -> Leaf {
+  claim @leaves.is_empty() or @leaves.has(result)
+  claim if @leaves.any(leaf => leaf.id == id) { result.id == id }
+
   @leaves.first_where(leaf => leaf.id == id)
     else @leaves.last()
     else Leaf { id: 0, poem: how_i_wish() }
 }
 
+pub fn Notebook.bookmark(edit self, id: Int) { @last_used = id }
+
 pub fn Notebook.save(edit self, leaf: Leaf) {
   claim @leaves.has(leaf)
+  claim @leaves.first_where(other => other.id == leaf.id) == leaf
   claim every other in old @leaves { other.id == leaf.id or @leaves.has(other) }
 
   @last_used = leaf.id
@@ -30,10 +45,22 @@ pub fn Notebook.save(edit self, leaf: Leaf) {
 
 // Returns the new leaf's id.
 pub fn Notebook.add(edit self, poem: Poem) -> Int {
-  id = @next_id
-  @next_id += 1
+  claim @leaves == old @leaves + [Leaf { id: result, poem }]
+
+  // So writing in the new poem can't write over an old one either.
+  claim every other in old @leaves { other.id != result }
+
+  // The counter can be behind, if a tab saved its poem just after the browser's data was cleared.
+  id = max(@next_id, (@leaves.map(leaf => leaf.id).max() else 0) + 1)
+  @next_id = id + 1
   @save(Leaf { id, poem })
   id
+}
+
+pub fn Notebook.remove(edit self, id: Int) {
+  claim @leaves == (old @leaves).filter(leaf => leaf.id != id)
+
+  @leaves.retain(leaf => leaf.id != id)
 }
 
 fn how_i_wish() -> Poem {
