@@ -60,6 +60,7 @@ fn spelled(text: Str, tag: Tag) -> Word {
 }
 
 fn with_s(plain: Str) -> Text {
+  if plain == "have" { return "has" }
   if before_final_y(plain) is some(stem) { return "{stem}ies" }
   if ["s", "x", "z", "o", "ch", "sh"].any(end => plain.ends_with(end)) { return "{plain}es" }
   "{plain}s"

@@ -59,3 +59,83 @@ expect not is_grammatical(
     "she is very",
   )
 )
+
+// The words of the list that make a sentence when they're put in the blank.
+fn that_fit(pattern: Str) -> Text {
+  spellings = Set.of(shelves.flat_map(shelf => shelf.words.map(word => "{word.text}"))).keys()
+  spellings.filter(text => is_grammatical(pattern.replace("_", text))).sorted().join(" ")
+}
+
+// The small words each have a tag of their own, so a wrong one shows up as a wrong pair.
+test that_fit {
+  "I _ very old"          => "am was"
+  "she _ very old"        => "is was"
+  "we _ very old"         => "are were"
+  "you _ very old"        => "are were"
+  "_ am very old"         => "I"
+  "we could _ very old"   => "be"
+  "she _ not be very old" => "can could may might must shall should will would"
+  "_ pale owl sleeps"     => "a another each every her his its my no one our that the their this your"
+  "we find _ owl"         => "an another each every her his its my no one our that the their this your"
+}
+
+fn among(choices: Str, pattern: Str) -> Text {
+  choices.words().list().filter(text => is_grammatical(pattern.replace("_", text))).join(" ")
+}
+
+test "a pronoun is a subject or an object, and takes its own form of a verb" {
+  pronouns = "I he she it we you they me him her us them"
+  expect among(pronouns, "_ sleeps") == "he she it"
+  expect among(pronouns, "_ sleep") == "I we you they"
+  expect among(pronouns, each("owls find _", "owls sleep beneath _", "the voice of _ slept"))
+    == "it you me him her us them"
+}
+
+test "a determiner goes with one thing, with several or with both" {
+  determiners = "a each every another one this that the my no these those both many several two"
+  expect among(determiners, "_ river slept") == "a each every another one this that the my no"
+  expect among(determiners, "_ rivers slept") == "the my no these those both many several two"
+}
+
+// These are from English and not from the list, so they also check words that are added later.
+const irregular_verbs = """
+  become/became begin/began bend/bent bite/bit blow/blew break/broke bring/brought build/built
+  buy/bought catch/caught choose/chose cling/clung come/came creep/crept cut/cut dig/dug do/did
+  draw/drew drink/drank drive/drove eat/ate fall/fell feed/fed feel/felt fight/fought find/found
+  flee/fled fly/flew forget/forgot forgive/forgave freeze/froze get/got give/gave go/went grow/grew
+  have/had hear/heard hide/hid hold/held keep/kept know/knew lead/led leave/left lose/lost make/made
+  meet/met outrun/outran outshine/outshone pay/paid put/put read/read ride/rode ring/rang rise/rose
+  run/ran say/said see/saw seek/sought sell/sold send/sent shake/shook shine/shone sing/sang
+  sink/sank sit/sat sleep/slept slide/slid speak/spoke spin/spun stand/stood steal/stole sweep/swept
+  swim/swam swing/swung take/took teach/taught tell/told think/thought throw/threw
+  understand/understood wake/woke wear/wore weave/wove weep/wept win/won write/wrote
+  clap/clapped drip/dripped drop/dropped hop/hopped hug/hugged hum/hummed nap/napped nod/nodded
+  skip/skipped slip/slipped step/stepped stir/stirred stop/stopped
+  """
+
+const irregular_nouns = """
+  child/children foot/feet goose/geese knife/knives leaf/leaves life/lives man/men mouse/mice ox/oxen
+  person/people piano/pianos sheep/sheep thief/thieves tooth/teeth wolf/wolves woman/women
+  """
+
+fn is_listed_as(text: Str, is_wanted: fn(Tag) -> Bool) -> Bool {
+  look_up(text).any(word => is_wanted(word.kind.tag))
+}
+
+test "an irregular word in the list has its irregular form" {
+  for pair in irregular_verbs.words() {
+    (plain, some(past)) = pair.cut('/') else panic("no past")
+    if is_listed_as(plain, tag => tag is :verb(:plain, _)) {
+      expect is_listed_as(past, tag => tag is :verb(:past, _))
+    }
+  }
+
+  for pair in irregular_nouns.words() {
+    (singular, some(plural)) = pair.cut('/') else panic("no plural")
+    if is_listed_as(singular, tag => tag is :noun) {
+      expect is_listed_as(plural, tag => tag is :plural)
+    }
+  }
+}
+
+expect is_grammatical("she has a river") and look_up("haves").is_empty()

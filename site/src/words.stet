@@ -59,7 +59,8 @@ pub fn Word.new(take text: Letters, tag: Tag) -> Word {
 fn starts_with_vowel_sound(text: Str) -> Bool {
   if ["hour", "honest", "honor", "heir"].any(start => text.starts_with(start)) { return true }
   like_you = [
-    "eu", "ewe", "unic", "unif", "unio", "uniq", "unit", "univ", "use", "usu", "uto", "uk",
+    "eu", "ewe", "ubi", "uk", "unan", "unic", "unif", "unio", "uniq", "unit", "univ", "ura", "uri",
+    "usa", "use", "usu", "ute", "uti", "uto",
   ]
   text[0] is 'a' | 'e' | 'i' | 'o' | 'u' and not like_you.any(start => text.starts_with(start))
 }
@@ -93,6 +94,10 @@ pub fn Word.part(self) -> Part {
   }
 }
 
-expect ["owl", "hour", "umbrella"].all(text => starts_with_vowel_sound(text))
-expect not ["house", "universe", "year"].any(text => starts_with_vowel_sound(text))
+expect ["owl", "hour", "umbrella", "urn", "usher"].all(text => starts_with_vowel_sound(text))
+
+expect not ["house", "universe", "year", "utensil", "usable"].any(
+  text => starts_with_vowel_sound(text)
+)
+
 expect ["", "don't", "café", "a b", "r2"].all(text => Letters.of(text) is none)
