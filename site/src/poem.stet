@@ -28,6 +28,9 @@ pub fn Poem.has_stop(self, at: Int) -> Bool { 0 <= at < @slots.size and @slots[a
 pub fn Poem.word_count(self) -> Int { @slots.count(slot => slot.word is not none) }
 
 pub fn Poem.gap_after(self, at: Int) -> Int? {
+  claim if result is some(gap) { at < gap < @slots.size and @word_at(gap) is none }
+  claim every skipped in at + 1..(result else @slots.size) { @word_at(skipped) is not none }
+
   for later in at + 1..@slots.size {
     if @word_at(later) is none { return later }
   }
@@ -41,7 +44,8 @@ pub fn Poem.place(edit self, at: Int, word: Word) -> Bool {
     == (0 <= at <= old @slots.size and at < max_words and word.text.size == @source.letters(at))
   claim if result { @word_at(at) == word } else { identical(self, old self) }
   claim keeps_other_words(old self, self, at)
-  claim every other: Int { @has_stop(other) == (old self).has_stop(other) }
+  claim keeps_stops(old self, self)
+  claim if result { @slots.size == max(old @slots.size, at + 1) }
 
   if not (0 <= at <= @slots.size and at < max_words) { return false }
   if word.text.size != @source.letters(at) { return false }
@@ -53,6 +57,13 @@ pub fn Poem.place(edit self, at: Int, word: Word) -> Bool {
 pub fn Poem.lift(edit self, at: Int) {
   claim @word_at(at) is none
   claim keeps_other_words(old self, self, at)
+  claim if not (0 <= at < old @slots.size) { identical(self, old self) }
+
+  // The gaps at the end go, and only their full stops go with them.
+  claim if 0 <= at < old @slots.size { @slots.is_empty() or @word_at(@slots.size - 1) is not none }
+  claim every other: Int {
+    @has_stop(other) == (other < @slots.size and (old self).has_stop(other))
+  }
 
   if not (0 <= at < @slots.size) { return }
   @slots[at].word = none
@@ -61,15 +72,23 @@ pub fn Poem.lift(edit self, at: Int) {
 }
 
 pub fn Poem.toggle_stop(edit self, at: Int) {
-  claim @source == old @source
+  claim @source == old @source and @slots.size == old @slots.size
   claim every other: Int { @word_at(other) == (old self).word_at(other) }
+  claim @has_stop(at) == (0 <= at < @slots.size and not (old self).has_stop(at))
+  claim every other: Int {
+    other == at or @has_stop(other) == (old self).has_stop(other)
+  }
 
   if 0 <= at < @slots.size { @slots[at].has_stop = not @slots[at].has_stop }
 }
 
-spec fn keeps_other_words(before: Poem, after: Poem, at: Int) -> Bool {
+pub spec fn keeps_other_words(before: Poem, after: Poem, at: Int) -> Bool {
   after.source == before.source
     and every other: Int { other == at or after.word_at(other) == before.word_at(other) }
+}
+
+pub spec fn keeps_stops(before: Poem, after: Poem) -> Bool {
+  every at: Int { after.has_stop(at) == before.has_stop(at) }
 }
 
 // Where the sentence that `at` is in begins.
