@@ -41,7 +41,7 @@ pub fn advise(poem: Poem, at: Int, shelves: [Shelf]) -> Advice {
   advice
 }
 
-spec fn is_good_choice(poem: Poem, at: Int, word: Word, shelves: [Shelf]) -> Bool {
+pub spec fn is_good_choice(poem: Poem, at: Int, word: Word, shelves: [Shelf]) -> Bool {
   require 0 <= at <= poem.slots.size and at < max_words
 
   word.text.size == poem.source.letters(at)

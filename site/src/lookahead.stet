@@ -59,6 +59,11 @@ type Route { words: List<Word>, state: State }
 pub fn look_ahead(frame: Frame, shelves: [Shelf], variety: Size = 0) -> Outlook {
   claim if result is :sentence(words) { finishes(frame, shelves, words) }
   claim (result is :sentence(_)) == can_finish(frame, shelves)
+  claim if result is :sentence(shortest) {
+    every words: List<Word> {
+      words.size >= shortest.size or not finishes(frame, shelves, words)
+    }
+  }
 
   var routes: List<Route> = [Route { words: [], state: :start }]
   for at in 0..frame.lengths.size {

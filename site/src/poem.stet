@@ -87,6 +87,12 @@ pub spec fn keeps_other_words(before: Poem, after: Poem, at: Int) -> Bool {
     and every other: Int { other == at or after.word_at(other) == before.word_at(other) }
 }
 
+pub spec fn only_adds_words(before: Poem, after: Poem) -> Bool {
+  after.source == before.source and after.slots.size >= before.slots.size and every at: Int {
+    before.word_at(at) is none or after.word_at(at) == before.word_at(at)
+  }
+}
+
 pub spec fn keeps_stops(before: Poem, after: Poem) -> Bool {
   every at: Int { after.has_stop(at) == before.has_stop(at) }
 }
@@ -111,6 +117,19 @@ pub fn Poem.sentence_limit(self, at: Int) -> Int {
   } else {
     max_words
   }
+}
+
+// Only the full stops decide where a sentence begins and ends.
+pub proof fn same_sentence(before: Poem, after: Poem, at: Int) {
+  require 0 <= at <= before.slots.size <= after.slots.size
+  require keeps_stops(before, after)
+  claim after.sentence_start(at) == before.sentence_start(at)
+  claim after.sentence_limit(at) == before.sentence_limit(at)
+
+  prove after.has_stop(before.sentence_limit(at) - 1)
+    == before.has_stop(before.sentence_limit(at) - 1)
+  prove after.has_stop(after.sentence_limit(at) - 1)
+    == before.has_stop(after.sentence_limit(at) - 1)
 }
 
 // The sentence that `at` is in, as the look-ahead sees it.

@@ -1,4 +1,5 @@
-import ./helpers { poem_of }
+import ./entry { Use }
+import ./helpers { poem_of, word }
 
 expect judge(poem_of("how I wish."), 3) == :unbegun
 expect judge(poem_of("how I wish."), 1) == :whole
@@ -11,4 +12,17 @@ test "a sentence with a gap isn't whole until it's filled" {
   poem.lift(1)
   expect judge(poem, 0) == :unfinished
   expect with_ending(poem, 0, 0) == poem_of("how I wish.")
+}
+
+test "a word of one's own is a dead end unless its sentence can be finished" {
+  poem = poem_of("how I wish a")
+  good = Use.all.filter(use => not is_dead_end(copy poem, 4, use.applied_to("zebra")))
+  expect good == [:noun, :adjective]
+  expect is_dead_end(copy poem, 4, Use.noun.applied_to(each("yak", "egret")))
+}
+
+test "the ending that's foreseen for a swap fills the gaps, and leaves the next sentence alone" {
+  var poem = poem_of("how I wish. I dance")
+  poem.lift(1)
+  expect foresee(copy poem, 0, word("now")) == poem_of("now I wish. I dance")
 }
