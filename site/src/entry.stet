@@ -1,7 +1,8 @@
 // Makes sense of what someone types.
+import ./digits { max_words }
 import ./lexicon
 import ./poem { Poem }
-import ./verdict
+import ./verdict { can_suggest, has_ending }
 import ./words { Letters, Tag, Word }
 
 pub type Entry = not_letters | wrong_length(Int) | listed(Word) | unlisted(Letters)
@@ -20,12 +21,23 @@ pub table Use  | tag: Tag                            | hint: Str {
 }
 
 pub fn Use.applied_to(self, text: Letters) -> Word {
+  claim result.text.size == text.size
+
   spelling = if self is :a_name { words.capitalized(text) } else { text.lower_ascii() }
   Word(Letters.of(spelling) else panic("a change of case keeps letters"), @tag)
 }
 
 // A spelling with several meanings is read as one that isn't a dead end, if it has one.
 pub fn read_entry(text: Str, poem: Poem, at: Int) -> Entry {
+  require 0 <= at <= poem.slots.size and at < max_words
+  claim if result is :listed(word) {
+    word.text.equals_no_case_ascii(text) and word.text.size == poem.source.letters(at)
+  }
+
+  claim if result is :listed(word) and not can_suggest(poem, at, word) {
+    every meaning in lexicon.look_up(text) { not can_suggest(poem, at, meaning) }
+  }
+
   letters = Letters.of(text) else return :not_letters
   if text.size != poem.source.letters(at) { return :wrong_length(text.size) }
   meanings = lexicon.look_up(text)
@@ -36,6 +48,13 @@ pub fn read_entry(text: Str, poem: Poem, at: Int) -> Entry {
 // What a typed word meant may only be clear from what comes next, as with "love me" and "love
 // fades". If the sentence is stuck, this finds another meaning of the word at `at` that frees it.
 pub fn better_meaning(poem: Poem, at: Int) -> Word? {
+  claim if result is some(word) {
+    poem.word_at(at) is some(was)
+      and word.text.equals_no_case_ascii(was.text)
+      and not has_ending(poem, at)
+      and can_suggest(poem, at, word)
+  }
+
   word = try poem.word_at(at)
   if verdict.judge(poem, at) is not :stuck(_) { return none }
   lexicon.look_up(word.text).first_where(other => not verdict.is_dead_end(copy poem, at, other))

@@ -1,30 +1,63 @@
 // Writes the rest of a sentence by taking the tray's own advice at random.
 import random { Rng }
 import ./advice
+import ./digits { max_words }
 import ./lexicon
-import ./poem { Poem }
-import ./verdict
+import ./poem { Poem, keeps_stops, only_adds_words, same_sentence }
+import ./verdict { can_suggest, has_ending, is_whole }
 import ./words { Part, Word }
 
 // Finishes the sentence that `at` is in, and gives it a full stop. A dead end is left as it is.
 pub fn finish_sentence(edit poem: Poem, at: Int, edit rng: Rng) {
+  require 0 <= at <= poem.slots.size
+  spec first = (old poem).sentence_start(at)
+  claim only_adds_words(old poem, poem)
+  claim if not has_ending(old poem, at) { identical(poem, old poem) }
+  claim if has_ending(old poem, at) {
+    is_whole(poem, first) and poem.has_stop(poem.sentence_limit(first) - 1)
+  }
+
+  claim every other: Int {
+    other == poem.sentence_limit(first) - 1 or poem.has_stop(other) == (old poem).has_stop(other)
+  }
+
   if verdict.judge(poem, at) is :no_room | :stuck(_) { return }
   (start, limit) = (poem.sentence_start(at), poem.sentence_limit(at))
+  spec before = poem
+  proof verdict.same_ending(poem, start, at)
 
   // It wanders for a few words, and then takes the shortest way home.
   for next in start..min(poem.slots.size + rng.between(3, 6), limit) {
+    invariant only_adds_words(before, poem) and keeps_stops(before, poem)
+    invariant next <= poem.slots.size and has_ending(poem, start)
+
     if poem.word_at(next) is not none { continue }
     word = choose_word(poem, next, edit rng) else break
+    spec unplaced = poem
     _ = poem.place(next, word)
+    proof verdict.taking_advice(unplaced, poem, next, word)
+    proof verdict.same_ending(poem, start, next)
   }
 
-  poem = verdict.with_ending(poem, at, rng.below(1000))
+  poem = verdict.with_ending(poem, start, rng.below(1000))
+  proof same_sentence(before, poem, start)
   last = min(limit, poem.slots.size) - 1
+  spec unstopped = poem
+  prove start <= last
   if not poem.has_stop(last) { poem.toggle_stop(last) }
+  prove poem.sentence_start(start) == start
+  prove poem.has_stop(last) and every other in start..last { not poem.has_stop(other) }
+  prove poem.sentence_limit(start) == last + 1
+  prove every words: List<Word> {
+    if verdict.is_written(unstopped, start, words) { verdict.is_written(poem, start, words) }
+  }
 }
 
 // The part of speech is drawn first, or the many nouns would crowd out the few small words.
 fn choose_word(poem: Poem, at: Int, edit rng: Rng) -> Word? {
+  require 0 <= at <= poem.slots.size and at < max_words
+  claim if result is some(word) { can_suggest(poem, at, word) }
+
   suggested = advice.advise(poem, at, lexicon.shelves).suggested
   parts = Part.all.filter(part => suggested.any(word => word.part() == part))
   part = parts[try rng.weighted(parts.map(it => fondness(it)))]

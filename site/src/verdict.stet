@@ -21,7 +21,7 @@ pub spec fn is_whole(poem: Poem, at: Int) -> Bool {
     and any words: List<Word> { is_written(poem, at, words) and is_sentence(words) }
 }
 
-spec fn is_written(poem: Poem, at: Int, words: [Word]) -> Bool {
+pub spec fn is_written(poem: Poem, at: Int, words: [Word]) -> Bool {
   require 0 <= at <= poem.slots.size
 
   start = poem.sentence_start(at)
@@ -138,4 +138,19 @@ pub proof fn taking_advice(before: Poem, after: Poem, at: Int, word: Word) {
   prove after.frame(at).placed.size == tried.placed.size
   prove every i in 0..tried.placed.size { after.frame(at).word_at(i) == tried.word_at(i) }
   prove after.frame(at).placed == tried.placed
+}
+
+// Two places with no full stop between them are in the same sentence.
+pub proof fn same_ending(poem: Poem, at: Int, later: Int) {
+  require 0 <= at <= later <= poem.slots.size
+  require every between in at..later { not poem.has_stop(between) }
+  claim poem.sentence_start(at) == poem.sentence_start(later)
+  claim poem.sentence_limit(at) == poem.sentence_limit(later)
+  claim has_ending(poem, at) == has_ending(poem, later)
+
+  prove poem.sentence_start(at) == poem.sentence_start(later)
+  prove poem.sentence_limit(at) == poem.sentence_limit(later)
+  prove poem.frame(at).lengths == poem.frame(later).lengths
+  prove poem.frame(at).placed == poem.frame(later).placed
+  prove poem.frame(at) == poem.frame(later)
 }
