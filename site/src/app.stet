@@ -1,4 +1,5 @@
 import icons { Icon }
+import widgets/dialog
 import widgets/shortcuts
 import widgets/toasts
 import widgets/tooltips
@@ -7,10 +8,28 @@ import ./choice { HeldBlock }
 import ./collection { Collection }
 import ./controls { Controls }
 import ./desk
+import ./notebook
 import ./sheet { Sheet }
 import ./sound
 import ./status { Status }
 import ./tray { Tray }
+
+// A poem is only written over by `commit`, which goes through `changes.apply`, by Undo and Redo, or
+// by `begin_poem`, which saves it as it is.
+claim never uses notebook.Notebook.save except [desk.save, notebook.Notebook.add]
+
+claim never uses desk.save except [desk.commit, desk.step_back, desk.step_forward, desk.begin_poem]
+
+claim never uses Storage.set except [
+  desk.save,
+  desk.begin_poem,
+  desk.open_poem,
+  desk.delete_poem,
+  sound.toggle,
+]
+
+// A poem is only deleted once its writer has said yes.
+claim before notebook.Notebook.remove(_, _) { dialog.confirm returned true }
 
 type Shortcut = undo | redo
 

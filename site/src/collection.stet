@@ -30,7 +30,7 @@ view PoemList(on.close) {
       <h2>"My poems"</h2>
       <p class="muted">"Poems are saved in this browser as you write them."</p>
       <ul class="list" tabindex="-1">
-        for leaf in desk.saved.value.leaves.reversed() {
+        for leaf in desk.leaves.reversed() {
           <PoemRow leaf={leaf} on.open={on.close()}/>
         }
       </ul>

@@ -1,12 +1,10 @@
 // The poem that's being written, and the place in it where the next word goes.
-import random
 import storage
 import extra/undo
 import ./advice { Advice }
+import ./changes { Change }
 import ./digits { Source, max_words }
-import ./entry
 import ./lexicon
-import ./muse
 import ./notebook { Leaf, Notebook }
 import ./poem { Poem }
 import ./sound
@@ -14,7 +12,8 @@ import ./verdict
 import ./words { Word }
 
 // Once another tab has written, Undo would erase its work.
-pub live saved = storage.slot("notebook", Notebook(), on.outside_change: start_afresh())
+live saved = storage.slot("notebook", Notebook(), on.outside_change: start_afresh())
+pub live leaves = @saved.value.leaves
 
 var open_id = @saved.value.last_used
 live leaf = @saved.value.open_at(@open_id)
@@ -74,63 +73,48 @@ fn move_to(slot: Int?) {
   @latest = none
 }
 
-pub fn place(word: Word) {
+pub fn place(word: Word) { put(word, :choose(word)) }
+
+pub fn place_typed(word: Word) { put(word, :type_in(word)) }
+
+fn put(word: Word, change: Change) {
   at = @cursor
-  var edited = @draft
-  if not edited.place(at, word) { return }
-  move_to(edited.gap_after(at))
+  commit(at, change)
+  if @draft.word_at(at) != word { return }
+  move_to(@draft.gap_after(at))
   @latest = at
-  commit(edited)
-}
-
-pub fn place_typed(word: Word) {
-  at = @cursor
-  place(word)
-  reread(at - 1)
-}
-
-// This is part of the edit before it, so it isn't a step of its own for Undo.
-fn reread(at: Int) {
-  var edited = copy @draft
-  if entry.better_meaning(edited, at) is some(word) and edited.place(at, word) { save(edited) }
 }
 
 pub fn finish_sentence() {
-  var edited = @draft, rng = random.new(Random.below(1_000_000_000))
-  muse.finish_sentence(edit edited, @cursor, edit rng)
-  move_to(edited.gap_after(@cursor))
-  commit(edited)
+  at = @cursor
+  commit(at, :surprise(Random.below(1_000_000_000)))
+  move_to(@draft.gap_after(at))
 }
 
 pub fn lift() {
-  var edited = @draft
-  edited.lift(@selected)
-  move_to(if @selected < edited.slots.size { @selected } else { none })
-  commit(edited)
+  at = @selected
+  commit(at, :lift)
+  move_to(if at < @draft.slots.size { at } else { none })
 }
 
-pub fn toggle_stop() { toggle_stop_at(@selected) }
+pub fn toggle_stop() { commit(@selected, :toggle_stop) }
 
 pub fn stop_after_latest() {
   at = @latest else @selected
-  if not @draft.has_stop(at) { toggle_stop_at(at) }
+  if not @draft.has_stop(at) { commit(at, :toggle_stop) }
 }
 
-fn toggle_stop_at(at: Int) {
-  var edited = @draft
-  edited.toggle_stop(at)
-  commit(edited)
-  reread(at)
-}
-
-fn commit(take edited: Poem) {
-  if edited == @draft { return }
+fn commit(at: Int, change: Change) {
+  changed = changes.apply(@draft, at, change)
+  if changed == @draft { return }
   @history.record(@draft)
-  for at, slot in edited.slots {
-    if slot.word is not none and slot.word != @draft.word_at(at) { slide_in(at) }
+  for other, slot in changed.slots {
+    // A word that has only been reread doesn't slide in again.
+    is_new = @draft.word_at(other) is none or (other == at and change is :choose(_) | :type_in(_))
+    if is_new and slot.word != @draft.word_at(other) { slide_in(other) }
   }
 
-  save(edited)
+  save(changed)
 }
 
 action slide_in(at: Int) {

@@ -1,0 +1,83 @@
+// Every change that the page can make to a poem, other than Undo and Redo. They all go through
+// `apply`, so its claims cover one that's added later too.
+import random
+import ./digits { max_words }
+import ./entry
+import ./muse
+import ./poem { Poem, keeps_stops }
+import ./verdict
+import ./words { Word }
+
+pub type Change = choose(Word) | type_in(Word) | lift | toggle_stop | surprise(seed: Int)
+
+// Returns the poem as it is after a change at one of its places.
+pub fn apply(poem: Poem, at: Int, change: Change) -> Poem {
+  claim shifts_no_word(poem, result, at)
+
+  // Only a surprise puts words where it wasn't aimed.
+  claim change is :surprise(_) or every other: Int {
+    other == at or (result.word_at(other) is none) == (poem.word_at(other) is none)
+  }
+
+  // And each does what it's for.
+  claim if change is :choose(word) | :type_in(word) {
+    keeps_stops(poem, result)
+      and if fits(poem, at, word) { result.word_at(at) == word } else { result == poem }
+  }
+
+  claim if change is :lift {
+    result.word_at(at) is none
+      and every other in 0..result.slots.size { result.has_stop(other) == poem.has_stop(other) }
+  }
+
+  claim if change is :toggle_stop {
+    every other in 0..poem.slots.size {
+      result.has_stop(other) == (poem.has_stop(other) != (other == at))
+    }
+  }
+
+  claim if change is :surprise(_) and verdict.has_ending(poem, at) {
+    verdict.is_whole(result, poem.sentence_start(at))
+  }
+
+  claim if change is :toggle_stop | :surprise(_) and poem.word_at(at) is some(word) {
+    is_spelled(result, at, word)
+  }
+
+  var changed = copy poem
+  match change {
+    :choose(word) => _ = changed.place(at, word)
+    :type_in(word) => if changed.place(at, word) { reread(edit changed, at - 1) }
+    :lift => changed.lift(at)
+    :toggle_stop => {
+      changed.toggle_stop(at)
+      reread(edit changed, at)
+    }
+    :surprise(seed) => {
+      var rng = random.new(seed)
+      muse.finish_sentence(edit changed, at, edit rng)
+    }
+  }
+
+  changed
+}
+
+spec fn fits(poem: Poem, at: Int, word: Word) -> Bool {
+  0 <= at <= poem.slots.size and at < max_words and word.text.size == poem.source.letters(at)
+}
+
+// Every word, but for the one at `at`, is still in its place and on the same digit.
+spec fn shifts_no_word(before: Poem, after: Poem, at: Int) -> Bool {
+  after.source == before.source and every other: Int {
+    if other != at and before.word_at(other) is some(word) { is_spelled(after, other, word) }
+  }
+}
+
+// Rereading may change a word's part of speech, and so its capitals, but never its letters.
+spec fn is_spelled(poem: Poem, at: Int, word: Word) -> Bool {
+  poem.word_at(at) is some(there) and there.text.equals_no_case_ascii(word.text)
+}
+
+fn reread(edit poem: Poem, at: Int) {
+  if entry.better_meaning(poem, at) is some(word) { _ = poem.place(at, word) }
+}
