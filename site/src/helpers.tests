@@ -1,5 +1,6 @@
 import time { Date }
 import ./digits { Source }
+import ./grammar { State }
 import ./lexicon
 import ./poem { Poem }
 import ./words { Word }
@@ -19,4 +20,16 @@ pub fn poem_of(text: Str, source: Source = :pi) -> Poem {
 
 pub fn birthday(date: Str) -> Source {
   digits.of_birthdays([Date.parse(date) else panic("not a date")], :day_first) else panic("no date")
+}
+
+// Tries every reading of each word.
+pub fn is_grammatical(sentence: Str) -> Bool {
+  var states: List<State> = [:start]
+  for text in sentence.words() {
+    readings = lexicon.look_up(text)
+    expect not readings.is_empty()
+    states = states.flat_map(state => readings.filter_map(word => grammar.follow(state, word.kind)))
+  }
+
+  states.any(state => state.can_end())
 }

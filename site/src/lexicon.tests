@@ -1,16 +1,4 @@
-import ./grammar { State }
-
-// Tries every reading of each word.
-fn is_grammatical(sentence: Str) -> Bool {
-  var states: List<State> = [:start]
-  for text in sentence.words() {
-    readings = look_up(text)
-    expect not readings.is_empty()
-    states = states.flat_map(state => readings.filter_map(word => grammar.follow(state, word.kind)))
-  }
-
-  states.any(state => state.can_end())
-}
+import ./helpers { is_grammatical }
 
 test "plurals and tenses are spelled properly" {
   right = "foxes skies valleys leaves goes catches carries carried played danced sang hummed"

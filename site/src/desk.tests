@@ -1,0 +1,236 @@
+// Uses the page at random, beside a plain model of what README.md says that each control does.
+import random { Rng }
+import test_tabs { BrowserTab, css }
+import ./helpers { is_grammatical }
+import ./page_helpers { open_muted, select }
+
+with test_tabs
+
+const field = "Type a word"
+
+// Two words for each length. Several have more than one meaning, so that they get reread.
+const spellings = [
+  ["a", "i"],
+  ["we", "in"],
+  ["her", "owl"],
+  ["love", "rose"],
+  ["dream", "could"],
+  ["softly", "leaves"],
+  ["tonight", "follows"],
+  ["children", "remember"],
+  ["beautiful", "hesitated"],
+  ["lighthouse", "understand"],
+]
+
+// A gap has no text.
+data Place { text: Text = "", has_stop: Bool = false }
+
+data Model {
+  digits: Text,
+  places: List<Place>,
+  cursor: Int,
+  earlier: List<List<Place>> = [],
+  later: List<List<Place>> = [],
+}
+
+fn Model.letters(self, at: Int) -> Int {
+  if @digits[at] == '0' { 10 } else { Int(@digits[at]) - '0' }
+}
+
+fn Model.text_at(self, at: Int) -> Text { @places.get(at)?.text else "" }
+
+fn Model.selected(self) -> Int { min(@cursor, @places.size - 1) }
+
+fn Model.remember(edit self) {
+  @earlier.push(@places)
+  @later.clear()
+}
+
+fn Model.go_to_next_gap(edit self) {
+  @cursor = min(@cursor + 1, @places.size)
+  while @text_at(@cursor) != "" { @cursor += 1 }
+}
+
+fn Model.put(edit self, text: Str) {
+  @remember()
+  if @cursor == @places.size { @places.push(Place {}) }
+  @places[@cursor].text = text
+  @go_to_next_gap()
+}
+
+fn Model.toggle_stop(edit self, at: Int) {
+  @remember()
+  @places[at].has_stop = not @places[at].has_stop
+}
+
+fn Model.take_out(edit self) {
+  at = @selected()
+  @remember()
+  @places[at].text = ""
+  while @places.last()?.text == "" { _ = @places.pop() }
+  @cursor = min(at, @places.size)
+}
+
+// What's on the rails, including an ending that's foreseen. Each word has to be under its digit.
+fn Model.read_rails(self, tab: BrowserTab) -> List<Place> {
+  var places = List<Place>()
+  for at, shown in tab.texts(css(".place")) {
+    expect shown[0] == @digits[at]
+    text = shown[1..].replace(" ", "").replace(".", "").lower_ascii()
+    expect text == "" or text.size == @letters(at)
+    places.push(Place { text, has_stop: shown.ends_with(".") })
+  }
+
+  while places.last() == (Place {}) { _ = places.pop() }
+  places
+}
+
+// Expects these to be the model's places, but with the cursor's sentence finished.
+fn Model.expect_finished(self, finished: [Place]) {
+  start = (@places[..@cursor].find_last_where(place => place.has_stop) else -1) + 1
+  stop = finished[start..].find_where(place => place.has_stop)
+  end = if stop is some(offset) { start + offset + 1 } else { finished.size }
+  expect finished.size == max(@places.size, end)
+  for at, place in @places {
+    is_open = start <= at < end
+    expect finished[at].text == place.text or (is_open and place.text == "")
+    expect finished[at].has_stop == place.has_stop or (at == end - 1 and not place.has_stop)
+  }
+
+  sentence = finished[start..end].map(place => place.text)
+  expect not sentence.has("") and is_grammatical(sentence.join(" "))
+}
+
+fn take_suggestion(tab: BrowserTab, edit model: Model, choice: Int) {
+  offered = tab.texts(css(".choice.block"))
+  fresh = offered.filter(
+    text => offered.count(other => other == text) == 1
+      and text.lower_ascii() != model.text_at(model.cursor)
+  )
+  if fresh.is_empty() { return }
+  text = fresh[choice % fresh.size]
+  block = css(".choice.block", text: text)
+  tab.focus(block)
+  var promised = model.read_rails(tab)
+
+  // A swap isn't drawn until it's made.
+  if model.text_at(model.cursor) != "" { promised[model.cursor].text = text.lower_ascii() }
+  at = model.cursor
+  model.put(text.lower_ascii())
+  Model { ..model, cursor: at }.expect_finished(promised)
+  tab.press_in(block, "enter")
+  tab.focus(field)
+}
+
+type Step =
+  | type_word(is_second: Bool, has_stop: Bool)
+  | type_misfit
+  | take_suggestion(Int)
+  | select(Int)
+  | take_out
+  | full_stop
+  | surprise
+  | undo
+  | redo
+  | reload
+
+fn take_step(tab: BrowserTab, edit model: Model, step: Step) {
+  match step {
+    :type_word(is_second, has_stop) => {
+      at = model.cursor
+      fresh = spellings[model.letters(at) - 1].filter(text => text != model.text_at(at))
+      text = fresh[if is_second { fresh.size - 1 } else { 0 }]
+      tab.type(field, text + if has_stop { "." } else { " " })
+      model.put(text)
+      if has_stop and not model.places[at].has_stop { model.toggle_stop(at) }
+    }
+
+    // The word after it would fit, but mustn't slip into its place.
+    :type_misfit => {
+      letters = model.letters(model.cursor)
+      tab.type(field, "{spellings[letters % 10][0]} {spellings[letters - 1][0]} ")
+      tab.type(field, "")
+    }
+    :take_suggestion(choice) => take_suggestion(tab, edit model, choice)
+    :select(choice) => {
+      at = choice % (model.places.size + 1)
+      select(tab, at)
+      model.cursor = if at == model.cursor { model.places.size } else { at }
+    }
+    :take_out => if model.text_at(model.selected()) != "" {
+      tab.click("Take out")
+      model.take_out()
+    }
+    :full_stop => if not model.places.is_empty() {
+      tab.click(css(".full-stop"))
+      model.toggle_stop(model.selected())
+    }
+    :surprise => if not tab.is_disabled("Surprise me") {
+      tab.click("Surprise me")
+      finished = model.read_rails(tab)
+      model.expect_finished(finished)
+      model.remember()
+      model.places = finished
+      model.go_to_next_gap()
+    }
+    :undo => if model.earlier.pop() is some(places) {
+      tab.click("Undo")
+      model.later.push(replace(edit model.places, places))
+      model.cursor = model.places.size
+    }
+    :redo => if model.later.pop() is some(places) {
+      tab.click("Redo")
+      model.earlier.push(replace(edit model.places, places))
+      model.cursor = model.places.size
+    }
+    :reload => {
+      tab.reload()
+      model = Model { digits: model.digits, places: model.places, cursor: model.places.size }
+    }
+  }
+}
+
+fn random_step(edit rng: Rng) -> Step {
+  match rng.below(20) {
+    0..=3 => :type_word(is_second: rng.below(2) == 0, has_stop: rng.below(3) == 0)
+    4 => :type_misfit
+    5..=7 => :take_suggestion(rng.below(100))
+    8..=11 => :select(rng.below(100))
+    12 | 13 => :take_out
+    14 => :full_stop
+    15 => :surprise
+    16 | 17 => :undo
+    18 => :redo
+    else => if rng.below(2) == 0 { :reload } else { :redo }
+  }
+}
+
+// Generated steps would take minutes, so these are a few long sessions from seeds.
+test "the page agrees with a plain row of words" {
+  set_time_limit(120s)
+  (session, is_on_birthday) = (each(1..=4), each(false, true))
+  var rng = random.new(2 * session + if is_on_birthday { 1 } else { 0 })
+  tab = open_muted()
+  var model = Model {
+    digits: List.filled_by(max_words, at => "{Source.pi.digit(at)}").join(""),
+    places: ["how", "i", "wish"].map(text => Place { text }),
+    cursor: 3,
+  }
+
+  if is_on_birthday {
+    tab.click("Birthdays")
+    tab.type("Birthday 1", "2004-05-23")
+    tab.click("Start the poem")
+    model = Model { digits: "2352004".repeat(45), places: [], cursor: 0 }
+  }
+
+  // This gives the steps some words to disturb.
+  take_step(tab, edit model, :surprise)
+  for _ in 0..50 {
+    take_step(tab, edit model, random_step(edit rng))
+    expect model.read_rails(tab) == model.places
+    expect tab.attribute(css(".current"), "id") == "place-{model.cursor}"
+    expect tab.is_disabled("Undo") == model.earlier.is_empty()
+    expect tab.is_disabled("Redo") == model.later.is_empty()
+  }
+}
