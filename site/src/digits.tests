@@ -45,3 +45,25 @@ test "several birthdays follow each other" {
 }
 
 expect of_birthdays([], :day_first) is none
+
+// The dates' digits, worked out from their numbers and not from how they're written.
+fn spelled_digits(number: Int, at_least: Int) -> List<Int> {
+  if number == 0 and at_least <= 0 { return [] }
+  spelled_digits(number / 10, at_least - 1) + [number % 10]
+}
+
+test "any birthdays give their own digits, all the way to the last word" (
+  first: Date,
+  others: List<Date>,
+  order: DateOrder,
+) {
+  dates = [first] + others
+  round = dates.flat_map(date => match order {
+    :day_first => [date.day, date.month, date.year].flat_map(n => spelled_digits(n, 1))
+    :month_first => [date.month, date.day, date.year].flat_map(n => spelled_digits(n, 1))
+    :year_first => spelled_digits(date.year * 10_000 + date.month * 100 + date.day, 8)
+  })
+
+  source = of_birthdays(dates, order) else panic("there's a date")
+  for at in 0..max_words { expect source.digit(at) == round[at % round.size] }
+}

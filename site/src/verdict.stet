@@ -61,8 +61,17 @@ pub fn judge(poem: Poem, at: Int) -> Verdict {
 
 // The place where each sentence that can't be finished gets stuck.
 pub fn stuck_places(poem: Poem) -> List<Int> {
+  claim result.is_empty() == every at in 0..poem.slots.size { has_ending(poem, at) }
+
   var places = List<Int>(), start = 0
   while start < poem.slots.size {
+    invariant 0 <= start
+    invariant places.is_empty() == every at in 0..min(start, poem.slots.size) { has_ending(poem, at) }
+
+    prove every at in start..min(poem.sentence_limit(start), poem.slots.size) {
+      has_ending(poem, at) == has_ending(poem, start)
+    } by { same_ending(poem, start, at) }
+
     if judge(poem, start) is :stuck(at) { places.push(at) }
     start = poem.sentence_limit(start)
   }

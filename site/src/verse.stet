@@ -4,6 +4,13 @@ import ./words
 
 // A gap is written as a blank for each letter, so that later words still line up with the digits.
 pub fn written(poem: Poem, at: Int) -> Text {
+  require 0 <= at < poem.slots.size
+
+  // What's printed or copied has a letter or a blank for each that the digit asks for, and no more.
+  spec letters = poem.source.letters(at)
+  claim letters <= result.size and result[letters..] is "" | "." | "!" | ","
+  claim result[..letters].equals_no_case_ascii(poem.word_at(at)?.text else "_".repeat(letters))
+
   spelling = match poem.word_at(at) {
     some(word) if at == poem.sentence_start(at) => words.capitalized(word.text)
     some(word) => "{word.text}"
