@@ -12,6 +12,7 @@ pub type Change = choose(Word) | type_in(Word) | lift | toggle_stop | surprise(s
 
 // Returns the poem as it is after a change at one of its places.
 pub fn apply(poem: Poem, at: Int, change: Change) -> Poem {
+  require change is not :surprise(_) or 0 <= at <= poem.slots.size
   claim shifts_no_word(poem, result, at)
 
   // Only a surprise puts words where it wasn't aimed.

@@ -99,3 +99,35 @@ test "each new poem leaves all the earlier ones as they were" {
   tab.click("Delete")
   expect tab.texts(css(".open span")) == ["Hum", "See", "Now", "How I wish"]
 }
+
+test "a saved word that's off its digit is never shown, and the saved text isn't lost" {
+  tab = open_muted()
+  choose(tab, "a")
+  damaged = (tab.stored(:local, "notebook") else "").replace(`"wish"`, `"dream"`)
+  tab.store(:local, "notebook", damaged)
+  tab.reload()
+  expect board(tab) == "3how 1I 4wish"
+  choose(tab, "I")
+  expect tab.stored(:local, "notebook.unread") == damaged
+}
+
+test "when another tab deletes the open poem, Undo can't write it over the next one" {
+  (first, second) = (open_muted(), open_muted())
+  first.click("New poem")
+  first.type("Type a word", "now I ")
+  second.click("My poems")
+  second.click("Delete Now I")
+  second.click("Delete")
+  expect board(first) == "3how 1I 4wish" and first.is_disabled("Undo")
+}
+
+test "Undo doesn't reach back from a new poem into the one before" {
+  tab = open_muted()
+  choose(tab, "a")
+  tab.click("New poem")
+  expect tab.is_disabled("Undo")
+  choose(tab, "now")
+  tab.click("My poems")
+  tab.click(css(".open", showing: "How I wish a"))
+  expect board(tab) == "3how 1I 4wish 1a" and tab.is_disabled("Undo")
+}
