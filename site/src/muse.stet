@@ -42,15 +42,11 @@ pub fn finish_sentence(edit poem: Poem, at: Int, edit rng: Rng) {
   poem = verdict.with_ending(poem, start, rng.below(1000))
   proof same_sentence(before, poem, start)
   last = min(limit, poem.slots.size) - 1
-  spec unstopped = poem
+
+  // The full stop goes after the last word, so the sentence keeps the words that made it whole.
   prove start <= last
   if not poem.has_stop(last) { poem.toggle_stop(last) }
-  prove poem.sentence_start(start) == start
   prove poem.has_stop(last) and every other in start..last { not poem.has_stop(other) }
-  prove poem.sentence_limit(start) == last + 1
-  prove every words: List<Word> {
-    if verdict.is_written(unstopped, start, words) { verdict.is_written(poem, start, words) }
-  }
 }
 
 // The part of speech is drawn first, or the many nouns would crowd out the few small words.

@@ -125,11 +125,6 @@ pub proof fn same_sentence(before: Poem, after: Poem, at: Int) {
   require keeps_stops(before, after)
   claim after.sentence_start(at) == before.sentence_start(at)
   claim after.sentence_limit(at) == before.sentence_limit(at)
-
-  prove after.has_stop(before.sentence_limit(at) - 1)
-    == before.has_stop(before.sentence_limit(at) - 1)
-  prove after.has_stop(after.sentence_limit(at) - 1)
-    == before.has_stop(after.sentence_limit(at) - 1)
 }
 
 // The sentence that `at` is in, as the look-ahead sees it.

@@ -21,7 +21,7 @@ pub spec fn is_whole(poem: Poem, at: Int) -> Bool {
     and any words: List<Word> { is_written(poem, at, words) and is_sentence(words) }
 }
 
-pub spec fn is_written(poem: Poem, at: Int, words: [Word]) -> Bool {
+spec fn is_written(poem: Poem, at: Int, words: [Word]) -> Bool {
   require 0 <= at <= poem.slots.size
 
   start = poem.sentence_start(at)
@@ -38,6 +38,8 @@ pub fn judge(poem: Poem, at: Int) -> Verdict {
 
   frame = poem.frame(at)
   outlook = look_ahead(frame, lexicon.shelves)
+
+  // A whole sentence is its own shortest ending, so counting the words is enough to tell.
   prove if outlook is :sentence(words) {
     is_written(poem, at, words) == (words.size == frame.placed.count(word => word is not none))
   }
@@ -65,12 +67,14 @@ pub fn stuck_places(poem: Poem) -> List<Int> {
 
   var places = List<Int>(), start = 0
   while start < poem.slots.size {
-    invariant 0 <= start
-    invariant places.is_empty() == every at in 0..min(start, poem.slots.size) { has_ending(poem, at) }
+    invariant places.is_empty()
+      == every at in 0..min(start, poem.slots.size) { has_ending(poem, at) }
 
     prove every at in start..min(poem.sentence_limit(start), poem.slots.size) {
       has_ending(poem, at) == has_ending(poem, start)
-    } by { same_ending(poem, start, at) }
+    } by {
+      same_ending(poem, start, at)
+    }
 
     if judge(poem, start) is :stuck(at) { places.push(at) }
     start = poem.sentence_limit(start)
@@ -95,6 +99,8 @@ pub fn is_dead_end(take poem: Poem, at: Int, word: Word) -> Bool {
 
 // The poem with a word placed and its sentence finished. Each word gets an ending of its own.
 pub fn foresee(take poem: Poem, at: Int, word: Word) -> Poem {
+  // For a word that could be suggested, the rails show a whole sentence, and nothing else changes
+  // but gaps being filled.
   claim if can_suggest(old poem, at, word) { result.word_at(at) == word and is_whole(result, at) }
   claim keeps_stops(old poem, result) and result.source == (old poem).source
   claim every other: Int {
