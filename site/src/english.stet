@@ -3,7 +3,7 @@
 import ./grammar { is_sentence }
 import ./words { Kind, Person, Tag, Word }
 
-pub proof fn sentences_are_english(words: [Word]) {
+pub proof fn sentences_avoid_common_mistakes(words: [Word]) {
   claim if is_sentence(words) {
     words.any(word => is_verb(word.kind.tag))
       and not leaves_hanging(words[words.size - 1].kind.tag)

@@ -1,5 +1,5 @@
 // A small grammar of English. It reads a sentence one word at a time, and a State is all that it
-// remembers of the words so far.
+// remembers of the words so far. phrases.txt spells out the sentences that it should accept.
 import ./words { Form, Kind, Person, Takes, Word }
 
 // What a noun phrase is for. An aside describes the subject, as in "the sound of rain fades". A
