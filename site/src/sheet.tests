@@ -1,4 +1,4 @@
-import test_tabs { css }
+import test_tabs { BrowserTab, css }
 import ./page_helpers { open_muted, select }
 
 with test_tabs
@@ -62,4 +62,32 @@ test "an arc grows with its digit, and a zero's has room for ten letters" {
   ) else panic("three arcs")
   letter = (nine - one) / 8.0
   expect ((zero - one) / letter).round() == 9.0
+}
+
+// In hundredths of an em, as measured from Liberation Serif, which the spiral falls back on.
+const letter_widths = """
+  a44 b50 c44 d50 e44 f33 g50 h50 i28 j28 k50 l28 m78 n50 o50 p50 q50 r33 s39 t28 u50 v50 w72 x50 y50
+  z44 A72 B67 C67 D72 E61 F56 G72 H72 I33 J39 K72 L61 M89 N72 O72 P56 Q72 R67 S56 T61 U72 V72 W94 X72
+  Y72 Z61 .25 ,25 !33
+  """
+
+fn width_of(letter: u8) -> F64 {
+  entry = letter_widths.words().list().first_where(it => it[0] == letter) else panic("no width")
+  (entry[1..].to_float() else panic("not a width")) / 100.0
+}
+
+// A browser doesn't draw the letters that run off the ends of their path.
+fn is_drawn_whole(tab: BrowserTab, at: Int) -> Bool {
+  word = css("text:has([href='#arc-{at}'])")
+  size = (tab.attribute(word, "font-size") else "").to_float() else panic("no size")
+  tab.texts(word)[0].bytes.sum(letter => width_of(letter)) * size
+    <= rough_length(tab.attribute(css("#arc-{at}"), "d") else "")
+}
+
+test "a name in capitals keeps all its letters on the spiral" {
+  tab = open_muted()
+  tab.type("Type a word", "a comet. MOHAMMADI")
+  tab.press_in("MOHAMMADI as a name, like Venus", "enter")
+  expect tab.texts(css("[href='#arc-5']")) == ["MOHAMMADI"]
+  expect is_drawn_whole(tab, 5)
 }
