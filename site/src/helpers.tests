@@ -3,7 +3,7 @@ import ./digits { Source }
 import ./grammar { State }
 import ./lexicon
 import ./poem { Poem }
-import ./words { Word }
+import ./words { Letters, Word }
 
 // If a spelling is both a noun and a verb, this gives the verb.
 pub fn word(text: Str) -> Word { lexicon.look_up(text).last() else panic("not in the list") }
@@ -13,6 +13,17 @@ pub fn poem_of(text: Str, source: Source = :pi) -> Poem {
   for at, part in text.words().list() {
     expect written.place(at, word(part.strip_suffix(".") else part))
     if part.ends_with(".") { written.toggle_stop(at) }
+  }
+
+  written
+}
+
+// Each word is a name that repeats one letter, and the letters take ten words each in turn.
+pub fn poem_of_letters(letters: Str, count: Int, source: Source = :pi) -> Poem {
+  var written = Poem(source)
+  for at in 0..count {
+    text = "{Char(letters[at / 10 % letters.size])}".repeat(source.letters(at))
+    expect written.place(at, Word(Letters.of(text) else panic("not letters"), :name))
   }
 
   written

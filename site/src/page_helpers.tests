@@ -1,9 +1,21 @@
+import json
 import test_tabs { BrowserTab, css }
+import ./notebook { Notebook }
+import ./poem { Poem }
 
 // The simulated browser has no sound, so a test that makes any moves to Chromium, which is slower.
 pub fn open_muted() -> BrowserTab {
   tab = test_tabs.open_tab("/")
   if tab.is_visible("Turn sound off") { tab.click("Turn sound off") }
+  tab
+}
+
+// Opens the page on a poem that would take too long to type.
+pub fn open_on(poem: Poem) -> BrowserTab {
+  var saved = Notebook()
+  _ = saved.add(poem)
+  tab = open_muted()
+  tab.store(:local, "notebook", json.encode(saved))
   tab
 }
 

@@ -1,5 +1,7 @@
 import test_tabs { BrowserTab, css }
-import ./page_helpers { open_muted, select }
+import ./digits { Birthdays, Source }
+import ./helpers { poem_of_letters }
+import ./page_helpers { open_muted, open_on, select }
 
 with test_tabs
 
@@ -90,4 +92,20 @@ test "a name in capitals keeps all its letters on the spiral" {
   tab.press_in("MOHAMMADI as a name, like Venus", "enter")
   expect tab.texts(css("[href='#arc-5']")) == ["MOHAMMADI"]
   expect is_drawn_whole(tab, 5)
+}
+
+// A word is never wider than its widest letter would be if it were repeated.
+test "every letter fits on an arc of every length, with a full stop or without" {
+  set_time_limit(120s)
+  alphabet = "abcdefghijklmnopqrstuvwxyz"
+  (letters, has_stops) = (each(alphabet, alphabet.upper_ascii()), each(false, true))
+  every_digit = Source.birthdays(Birthdays { dates: [], digits: [1, 2, 3, 4, 5, 6, 7, 8, 9, 0] })
+  var poem = poem_of_letters(letters, 260, source: every_digit)
+  for at in 0..260 {
+    if has_stops { poem.toggle_stop(at) }
+  }
+
+  tab = open_on(poem)
+  cut_short = List.filled_by(260, at => at).filter(at => not is_drawn_whole(tab, at))
+  expect cut_short.map(at => poem.word_at(at)?.text) == []
 }

@@ -1,9 +1,6 @@
-import json
 import test_tabs { css }
-import ./notebook { Notebook }
-import ./page_helpers { board, choose, open_muted, select }
-import ./poem { Poem }
-import ./words { Letters, Word }
+import ./helpers { poem_of_letters }
+import ./page_helpers { board, choose, open_muted, open_on, select }
 
 with test_tabs
 
@@ -85,17 +82,9 @@ test "a full stop can change a word's meaning too" {
 
 test "the last word fills the sheet, and one more is held back" {
   set_time_limit(120s)
-  var almost_full = Poem(:pi)
-  for at in 0..313 {
-    text = Letters.of("z".repeat(almost_full.source.letters(at))) else panic("not letters")
-    expect almost_full.place(at, Word(text, :name))
-  }
-
+  var almost_full = poem_of_letters("z", 313)
   almost_full.toggle_stop(312)
-  var saved = Notebook()
-  _ = saved.add(almost_full)
-  tab = open_muted()
-  tab.store(:local, "notebook", json.encode(saved))
+  tab = open_on(almost_full)
   tab.type(field, "hum a ")
   expect board(tab).ends_with(" 6zzzzzz. 3hum") and tab.count(css(".board .block")) == 314
   expect tab.value(field) == "a " and tab.count(css(".choice")) == 0
