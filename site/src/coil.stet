@@ -9,6 +9,7 @@ const inner_radius = 4.6
 const turn_spacing = 4.2
 const word_padding = 1.3
 const word_gap = 0.2
+const full_font_size = 1.8
 
 // The first words then pass over the top, where they're the right way up.
 const start_angle = -0.92 * pi
@@ -60,4 +61,18 @@ pub fn Coil.path(self, span: Span) -> Text {
 // A word's digit sits just outside its middle.
 pub fn Coil.digit_point(self, span: Span) -> Point {
   @point((span.from + span.to) / 2.0, outward: 1.9)
+}
+
+// A browser leaves out the letters that run off a path, so a wide word is set smaller.
+pub fn Coil.font_size(self, span: Span, text: Str) -> F64 {
+  min(full_font_size, (span.to - span.from) / text.bytes.sum(widest)) * @scale
+}
+
+// In ems, and on the generous side, since the font depends on the device.
+table widest(letter: u8) -> F64 {
+  'M' or 'W'                                    => 1.0
+  'm' or 'w' or 'A'..='Z'                       => 0.85
+  'f' or 'i' or 'j' or 'l' or 'r' or 's' or 't' => 0.42
+  'a'..='z'                                     => 0.6
+  else                                          => 0.34
 }

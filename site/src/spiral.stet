@@ -50,8 +50,9 @@ view Segment(poem: Poem, wound: Coil, at: Int) {
     "{poem.source.digit(at)}"
   </text>
   if word is not none {
-    <text dy="0.27em" font-size={1.8 * wound.scale} fill="#2b2118">
-      <textPath href="#arc-{at}" startOffset="50%">{verse.written(poem, at)}</textPath>
+    text = verse.written(poem, at)
+    <text dy="0.27em" font-size={wound.font_size(span, text)} fill="#2b2118">
+      <textPath href="#arc-{at}" startOffset="50%">{text}</textPath>
     </text>
   }
 }
