@@ -2,6 +2,7 @@ import test_tabs { BrowserTab, css }
 import ./digits { Birthdays, Source }
 import ./helpers { poem_of_letters }
 import ./page_helpers { open_muted, open_on, select }
+import ./poem { Poem }
 
 with test_tabs
 
@@ -108,4 +109,25 @@ test "every letter fits on an arc of every length, with a full stop or without" 
   tab = open_on(poem)
   cut_short = List.filled_by(260, at => at).filter(at => not is_drawn_whole(tab, at))
   expect cut_short.map(at => poem.word_at(at)?.text) == []
+}
+
+// What Chromium's own margins leave of a sheet, in pixels.
+const letter_paper = (739, 979)
+
+fn expect_one_sheet(poem: Poem, paper: (Int, Int)) {
+  tab = open_on(poem)
+  tab.resize(paper.0, paper.1)
+  tab.set_printing(true)
+  (spiral, verse) = (tab.bounding_box(css("#spiral")), tab.bounding_box(css(".verse")))
+  colophon = tab.bounding_box(css(".colophon"))
+  expect colophon.y + colophon.height <= F64(paper.1)
+
+  // The spiral isn't squeezed away or written over to make room.
+  expect spiral.height > F64(paper.1) / 2.0 and spiral.y + spiral.height <= verse.y
+}
+
+test "a full poem on a birthday with many zeros is printed on one sheet" {
+  set_time_limit(120s)
+  born = Source.birthdays(Birthdays { dates: ["2000-09-09"], digits: [2, 0, 0, 0, 0, 9, 0, 9] })
+  expect_one_sheet(poem_of_letters("no", 314, source: born), letter_paper)
 }
