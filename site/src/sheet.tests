@@ -113,6 +113,7 @@ test "every letter fits on an arc of every length, with a full stop or without" 
 
 // What Chromium's own margins leave of a sheet, in pixels.
 const letter_paper = (739, 979)
+const a4_paper = (718, 1047)
 
 fn expect_one_sheet(poem: Poem, paper: (Int, Int)) {
   tab = open_on(poem)
@@ -130,4 +131,19 @@ test "a full poem on a birthday with many zeros is printed on one sheet" {
   set_time_limit(120s)
   born = Source.birthdays(Birthdays { dates: ["2000-09-09"], digits: [2, 0, 0, 0, 0, 9, 0, 9] })
   expect_one_sheet(poem_of_letters("no", 314, source: born), letter_paper)
+}
+
+// The type changes size after 50 words or 6 lines, and a gap takes as much room as a word.
+test "a poem of any shape is printed on one sheet" {
+  set_time_limit(120s)
+  (count, sentence, has_gaps) =
+    each((50, 9, false), (51, 9, false), (314, 1, false), (314, 314, false), (314, 314, true))
+  zeros = Source.birthdays(Birthdays { dates: ["2000-01-01"], digits: [0] })
+  var poem = poem_of_letters("no", count, source: zeros)
+  for at in 0..count - 1 {
+    if (at + 1) % sentence == 0 { poem.toggle_stop(at) }
+    if has_gaps { poem.lift(at) }
+  }
+
+  expect_one_sheet(poem, each(letter_paper, a4_paper))
 }
