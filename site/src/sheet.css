@@ -25,7 +25,11 @@
 
 @media print {
   .take-away { display: none }
-  .paper :global(svg) { max-width: 170mm }
+
+  /* The spiral shrinks to the room that the words leave on the sheet. On real pages, Chromium
+     doesn't shrink it for a max-height, though it does in a test. */
+  .paper { display: flex; flex-direction: column; height: 100vh }
+  .paper :global(svg) { max-width: 170mm; min-height: 0; margin-block: 0 }
 
   /* A long poem runs on as a paragraph, to stay on the sheet with its spiral. */
   .long { font-size: 8.5pt; line-height: 1.25 }

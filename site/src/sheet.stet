@@ -14,7 +14,7 @@ pub view Sheet() {
     <figure class="paper" tabindex="0">
       <Spiral poem={desk.draft}/>
       <figcaption>
-        <div class="verse" class.long={@lines.size > 6 or @word_count > 50}>
+        <div class="verse" class.long={@lines.size > 6 or desk.draft.slots.size > 50}>
           for i, line in @lines key i { <p>{line}</p> }
         </div>
         <p class="colophon">{verse.colophon(desk.draft)}</p>
