@@ -21,6 +21,14 @@ test "a word of the wrong length bounces off, and holds back the words after it"
     == ["Next: 5 letters. “moon” has 4 letters, so it doesn't fit here."]
 }
 
+test "rubbing out a refused word doesn't let the next one slip onto its digit" {
+  tab = open_muted()
+  tab.paste(field, "a moon could ")
+  tab.press_in(field, "home")
+  for _ in 0..4 { tab.press("delete") }
+  expect board(tab) == "3how 1I 4wish 1a" and tab.value(field) == " could "
+}
+
 test "only letters count" {
   tab = open_muted()
   tab.type(field, "I {each("can't", "café", "12345")} ")
