@@ -1,6 +1,8 @@
 import test_tabs { css }
+import ./digits { Birthdays, Source }
 import ./helpers { poem_of_letters }
 import ./page_helpers { board, choose, open_muted, open_on, select }
+import ./poem { Poem }
 
 with test_tabs
 
@@ -27,6 +29,29 @@ test "rubbing out a refused word doesn't let the next one slip onto its digit" {
   tab.press_in(field, "home")
   for _ in 0..4 { tab.press("delete") }
   expect board(tab) == "3how 1I 4wish 1a" and tab.value(field) == " could "
+}
+
+// Every digit is a 4, so nothing but the field keeps a word from slipping.
+test "once a refused word is mended, each word of the line is on the digit that it was meant for" {
+  set_time_limit(120s)
+  line = [("owls", " "), ("sing", ". "), ("alas", ", "), ("cats", " "), ("hide", "!")]
+  (spoiled, mistake, key) = (each(0..5), each("ox", "it's", "zzzz"), each("delete", "backspace"))
+  tab = open_on(Poem(Source.birthdays(Birthdays { dates: [], digits: [4] })))
+  var pasted = ""
+  for at, (text, mark) in line {
+    pasted.add("{if at == spoiled { mistake } else { text }}{mark}")
+  }
+
+  tab.paste(field, pasted)
+
+  tab.press_in(field, "home")
+  for _ in mistake.bytes {
+    if key == "backspace" { tab.press("right") }
+    tab.press(key)
+  }
+
+  for letter in line[spoiled].0.chars { tab.press("{letter}") }
+  expect board(tab) == "4owls 4sing. 4alas 4cats 4hide." and tab.value(field) == ""
 }
 
 test "only letters count" {
