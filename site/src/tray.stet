@@ -13,7 +13,7 @@ live parts = Part.all.filter(part => @suggested.any(word => word.part() == part)
 
 // A word that can't even follow the last one is no temptation, so only a search shows it.
 live tempting =
-  desk.advised.dead_ends.filter(it => it.stuck_at > desk.cursor or not typing.typed.is_empty())
+  desk.advised.dead_ends.filter(it => it.stuck_at > desk.cursor or not typing.first_word.is_empty())
 
 live dead_ends = mixed(@tempting.map(it => it.word).filter(word => matches_search(word)))
 
@@ -46,7 +46,7 @@ view WayOut() {
   } else if typing.entered is some(:listed(word)) {
     <p class="note">"As it's listed, “{word.text}” is a dead end. Do you mean it another way?"</p>
     <Uses text={word.text}/>
-  } else if not typing.typed.is_empty() {
+  } else if not typing.first_word.is_empty() {
     <p class="note">
       "No suggestion begins like that. Any word of the right length can be typed in."
     </p>

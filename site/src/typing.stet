@@ -2,7 +2,7 @@
 import ./desk
 import ./entry { Entry }
 
-pub var typed = ""
+var typed = ""
 
 // Whether the word in the field was sent, and wasn't placed.
 var was_refused = false
@@ -40,6 +40,12 @@ fn take_in(text: Str) {
   }
 }
 
+// While a refused word is being replaced, what follows it has to wait, or it would take its digit.
+fn retype(text: Str) {
+  is_rubbed_out = @was_refused and entry.first_piece(text)?.text == "" and not text.is_blank()
+  if is_rubbed_out { @typed = text } else { take_in(text) }
+}
+
 // Drops the typed word once one has been chosen for it from the tray, and goes on with the rest.
 pub fn skip_word() {
   piece = entry.first_piece(@typed) else return take_in("")
@@ -61,7 +67,7 @@ pub view WordField() {
       autocapitalize="none"
       spellcheck="false"
       value={@typed}
-      on.input={take_in(value)}
+      on.input={retype(value)}
       on.keydown={
         if event.key == "Escape" { take_in("") }
 

@@ -31,6 +31,20 @@ test "rubbing out a refused word doesn't let the next one slip onto its digit" {
   expect board(tab) == "3how 1I 4wish 1a" and tab.value(field) == " could "
 }
 
+test "a rubbed-out word can be replaced from the tray, or skipped with Enter" {
+  tab = open_muted()
+  tab.paste(field, "a moon could ")
+  tab.press_in(field, "home")
+  for _ in 0..4 { tab.press("delete") }
+  if each(false, true) {
+    choose(tab, "comet")
+    expect board(tab) == "3how 1I 4wish 1a 5comet" and tab.value(field) == "could "
+  } else {
+    tab.press("enter")
+    expect board(tab) == "3how 1I 4wish 1a 5could" and tab.value(field) == ""
+  }
+}
+
 // Every digit is a 4, so nothing but the field keeps a word from slipping.
 test "once a refused word is mended, each word of the line is on the digit that it was meant for" {
   set_time_limit(120s)
