@@ -1,7 +1,14 @@
-import test_tabs { css }
-import ./page_helpers { board, choose, open_muted }
+import test_tabs { BrowserTab, css }
+import ./page_helpers { board, choose, open_muted, select }
 
 with test_tabs
+
+fn delete(tab: BrowserTab, title: Str) {
+  tab.click("My poems")
+  tab.click("Delete {title}")
+  tab.click("Delete")
+  tab.click("Close")
+}
 
 test "birthdays start a poem of their own, and the one on pi is kept" {
   tab = open_muted()
@@ -76,6 +83,25 @@ test "two tabs can write different poems at once" {
   choose(first, "a")
   choose(second, "now")
   expect board(first) == "3how 1I 4wish 1a" and board(second) == "3now"
+}
+
+test "writing another poem in another tab doesn't move the cursor, or take away Undo" {
+  (first, second) = (open_muted(), open_muted())
+  second.click("New poem")
+  first.type("Type a word", "I could ")
+  select(first, 2)
+  choose(second, "now")
+  expect first.is_enabled("Undo")
+  first.click("Take out")
+  expect board(first) == "3how 1I 4 1I 5could"
+}
+
+test "after deleting its poem, a tab isn't carried off to one that another tab begins" {
+  (first, second) = (open_muted(), open_muted())
+  first.click("New poem")
+  delete(first, "An empty poem")
+  second.click("New poem")
+  expect board(first) == "3how 1I 4wish"
 }
 
 test "writing goes on when the browser can't save" {
