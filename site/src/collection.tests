@@ -104,6 +104,51 @@ test "after deleting its poem, a tab isn't carried off to one that another tab b
   expect board(first) == "3how 1I 4wish"
 }
 
+fn begin(tab: BrowserTab, text: Str) {
+  tab.click("New poem")
+  tab.type("Type a word", "{text} ")
+}
+
+fn open(tab: BrowserTab, title: Str) {
+  tab.click("My poems")
+  tab.click(css(".open", showing: title))
+}
+
+type Arrival = begun | opened | reloaded | by_deleting
+type Errand = begin | open | write | delete
+
+test "nothing that's done to other poems in another tab changes what a tab shows" {
+  set_time_limit(120s)
+  (first, second) = (open_muted(), open_muted())
+  begin(second, "see")
+  begin(first, "hum")
+  match each(Arrival.all) {
+    :begun => {}
+    :opened => open(first, "Hum")
+    :reloaded => first.reload()
+    :by_deleting => {
+      begin(first, "may")
+      delete(first, "May")
+    }
+  }
+
+  if each(false, true) {
+    first.type("Type a word", "a song ")
+    first.click("Undo")
+    select(first, 0)
+  }
+
+  before = first.screen()
+  match each(Errand.all) {
+    :begin => begin(second, "now")
+    :open => open(second, "How I wish")
+    :write => second.type("Type a word", "a ")
+    :delete => delete(second, "See")
+  }
+
+  expect first.screen() == before
+}
+
 test "writing goes on when the browser can't save" {
   tab = open_muted()
   tab.set_storage_full(true)
