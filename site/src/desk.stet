@@ -11,12 +11,11 @@ import ./sound
 import ./verdict
 import ./words { Word }
 
-// Once another tab has written, Undo would erase its work.
-live saved = storage.slot("notebook", Notebook(), on.outside_change: start_afresh())
+live saved = storage.slot("notebook", Notebook(), on.outside_change: turn_to(@leaf.id))
 pub live leaves = @saved.value.leaves
 
-var open_id = @saved.value.last_used
-live leaf = @saved.value.open_at(@open_id)
+// The open poem, as this tab last read or wrote it.
+var leaf: Leaf = @saved.value.open_at(@saved.value.last_used)
 pub live draft = @leaf.poem
 
 pub var history = undo.History<Poem>.new(max_steps: 200)
@@ -128,8 +127,8 @@ action slide_in(at: Int) {
 
 fn save(poem: Poem) {
   changed = Leaf { id: @leaf.id, poem }
-  @open_id = changed.id
   @saved.change(it => it.save(changed))
+  @leaf = changed
 }
 
 pub fn step_back() {
@@ -154,17 +153,20 @@ pub fn begin_poem(source: Source) {
 }
 
 pub fn open_poem(id: Int) {
-  @open_id = id
   @saved.change(it => it.bookmark(id))
-  start_afresh()
+  turn_to(id)
 }
 
 pub fn delete_poem(id: Int) {
-  if id == @leaf.id { start_afresh() }
   @saved.change(it => it.remove(id))
+  turn_to(@leaf.id)
 }
 
-fn start_afresh() {
+// Undo is cleared for another poem, or one that another tab has changed, since it would erase that.
+fn turn_to(id: Int) {
+  newest = @saved.value.open_at(id)
+  if newest == @leaf { return }
+  @leaf = newest
   @history.clear()
   move_to(none)
 }
