@@ -1,5 +1,6 @@
 import test_tabs { BrowserTab, css }
-import ./page_helpers { board, choose, open_muted, select }
+import ./helpers { poem_of }
+import ./page_helpers { board, choose, notebook_text, open_muted, select }
 
 with test_tabs
 
@@ -147,6 +148,17 @@ test "nothing that's done to other poems in another tab changes what a tab shows
   }
 
   expect first.screen() == before
+}
+
+test "a tab that has missed another's words doesn't write over them" {
+  tab = open_muted()
+  tab.type("Type a word", "I ")
+  missed = notebook_text(poem_of("how I wish I could recollect pi"))
+  tab.store(:local, "notebook", missed, is_heard: false)
+  tab.type("Type a word", "dance ")
+  expect board(tab) == "3how 1I 4wish 1I 5dance"
+  tab.click("My poems")
+  expect tab.texts(css(".open span")) == ["How I wish I dance", "How I wish I could recollect pi"]
 }
 
 test "writing goes on when the browser can't save" {

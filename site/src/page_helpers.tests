@@ -1,6 +1,6 @@
 import json
 import test_tabs { BrowserTab, css }
-import ./notebook { Notebook }
+import ./notebook { Leaf, Notebook }
 import ./poem { Poem }
 
 // The simulated browser has no sound, so a test that makes any moves to Chromium, which is slower.
@@ -10,12 +10,17 @@ pub fn open_muted() -> BrowserTab {
   tab
 }
 
+// What's saved once the opening poem has been turned into this one.
+pub fn notebook_text(poem: Poem) -> Text {
+  var saved = Notebook()
+  saved.save(Leaf { id: 0, poem })
+  json.encode(saved)
+}
+
 // Opens the page on a poem that would take too long to type.
 pub fn open_on(poem: Poem) -> BrowserTab {
-  var saved = Notebook()
-  _ = saved.add(poem)
   tab = open_muted()
-  tab.store(:local, "notebook", json.encode(saved))
+  tab.store(:local, "notebook", notebook_text(poem))
   tab
 }
 
