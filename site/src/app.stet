@@ -16,7 +16,7 @@ import ./tray { Tray }
 
 // A poem is only written over by `commit`, which goes through `changes.apply`, by Undo and Redo, or
 // by `begin_poem`, which saves it as it is.
-claim never uses notebook.Notebook.save except [desk.save, notebook.Notebook.add]
+claim never uses notebook.Notebook.save except [desk.save]
 
 claim never uses desk.save except [desk.commit, desk.step_back, desk.step_forward, desk.begin_poem]
 

@@ -70,9 +70,9 @@ pub fn Coil.font_size(self, span: Span, text: Str) -> F64 {
 
 // In ems, and on the generous side, since the font depends on the device.
 table widest(letter: u8) -> F64 {
-  'M' or 'W'                                    => 1.0
-  'm' or 'w' or 'A'..='Z'                       => 0.85
+  'M' or 'W'              => 1.0
+  'm' or 'w' or 'A'..='Z' => 0.85
   'f' or 'i' or 'j' or 'l' or 'r' or 's' or 't' => 0.42
-  'a'..='z'                                     => 0.6
-  else                                          => 0.34
+  'a'..='z'               => 0.6
+  else                    => 0.34
 }

@@ -126,9 +126,8 @@ action slide_in(at: Int) {
 }
 
 fn save(poem: Poem) {
-  changed = Leaf { id: @leaf.id, poem }
-  @saved.change(it => it.save(changed))
-  @leaf = changed
+  seen = @leaf
+  @leaf = @saved.change(it => it.save(seen, poem))
 }
 
 pub fn step_back() {

@@ -30,17 +30,28 @@ pub fn Notebook.open_at(self, id: Int) -> Leaf {
 
 pub fn Notebook.bookmark(edit self, id: Int) { @last_used = id }
 
-pub fn Notebook.save(edit self, leaf: Leaf) {
-  claim @leaves.has(leaf)
-  claim @leaves.first_where(other => other.id == leaf.id) == leaf
-  claim every other in old @leaves { other.id == leaf.id or @leaves.has(other) }
+// Saves a change to the leaf that its writer has `seen`, and returns the leaf that now holds it.
+pub fn Notebook.save(edit self, seen: Leaf, poem: Poem) -> Leaf {
+  claim result.poem == poem and @leaves.has(result)
+  claim @leaves.first_where(other => other.id == result.id) == result
 
+  // Nothing is written over but what the writer was looking at.
+  claim every other in old @leaves { other == seen or @leaves.has(other) }
+
+  // And if that's still there, no second poem is made.
+  claim if (old @leaves).first_where(other => other.id == seen.id) == seen {
+    result.id == seen.id and @leaves.size == old @leaves.size
+  }
+
+  leaf = Leaf { id: seen.id, poem }
   @last_used = leaf.id
   if @leaves.find_where(other => other.id == leaf.id) is some(at) {
     @leaves[at] = leaf
   } else {
     @leaves.push(leaf)
   }
+
+  leaf
 }
 
 // Returns the new leaf's id.
@@ -53,7 +64,8 @@ pub fn Notebook.add(edit self, poem: Poem) -> Int {
   // The counter can be behind, if a tab saved its poem just after the browser's data was cleared.
   id = max(@next_id, (@leaves.map(leaf => leaf.id).max() else 0) + 1)
   @next_id = id + 1
-  @save(Leaf { id, poem })
+  @last_used = id
+  @leaves.push(Leaf { id, poem })
   id
 }
 

@@ -3,7 +3,7 @@ import ./helpers { poem_of }
 test "a new poem doesn't write over one that was saved ahead of the counter" {
   var notebook = Notebook()
   kept = Leaf { id: 1, poem: poem_of("how I wish.") }
-  notebook.save(kept)
+  _ = notebook.save(kept, kept.poem)
   id = notebook.add(Poem(:pi))
   expect notebook.leaves == [kept, Leaf { id, poem: Poem(:pi) }]
 }

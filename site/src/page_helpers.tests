@@ -1,6 +1,6 @@
 import json
 import test_tabs { BrowserTab, css }
-import ./notebook { Leaf, Notebook }
+import ./notebook { Notebook }
 import ./poem { Poem }
 
 // The simulated browser has no sound, so a test that makes any moves to Chromium, which is slower.
@@ -13,7 +13,7 @@ pub fn open_muted() -> BrowserTab {
 // What's saved once the opening poem has been turned into this one.
 pub fn notebook_text(poem: Poem) -> Text {
   var saved = Notebook()
-  saved.save(Leaf { id: 0, poem })
+  _ = saved.save(saved.open_at(0), poem)
   json.encode(saved)
 }
 
