@@ -156,9 +156,19 @@ test "a tab that has missed another's words doesn't write over them" {
   missed = notebook_text(poem_of("how I wish I could recollect pi"))
   tab.store(:local, "notebook", missed, is_heard: false)
   tab.type("Type a word", "dance ")
-  expect board(tab) == "3how 1I 4wish 1I 5dance"
+  expect board(tab) == "3how 1I 4wish 1I 5dance" and tab.screen().contains("both versions")
   tab.click("My poems")
   expect tab.texts(css(".open span")) == ["How I wish I dance", "How I wish I could recollect pi"]
+}
+
+test "nor does it by Undo, or by putting its poem away" {
+  tab = open_muted()
+  tab.type("Type a word", "I ")
+  tab.store(:local, "notebook", notebook_text(poem_of("how I wish a comet")), is_heard: false)
+  (button, newest) = each(("Undo", "How I wish"), ("New poem", "An empty poem"))
+  tab.click(button)
+  tab.click("My poems")
+  expect tab.texts(css(".open span")) == [newest, "How I wish a comet"]
 }
 
 test "writing goes on when the browser can't save" {

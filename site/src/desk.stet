@@ -1,5 +1,6 @@
 // The poem that's being written, and the place in it where the next word goes.
 import storage
+import widgets/toasts
 import extra/undo
 import ./advice { Advice }
 import ./changes { Change }
@@ -128,6 +129,9 @@ action slide_in(at: Int) {
 fn save(poem: Poem) {
   seen = @leaf
   @leaf = @saved.change(it => it.save(seen, poem))
+  if @leaf.id != seen.id {
+    toasts.show("Another tab had changed this poem, so both versions are in My poems.")
+  }
 }
 
 pub fn step_back() {
@@ -146,8 +150,8 @@ pub fn begin_poem(source: Source) {
   blank = Poem(source)
   if blank == @draft { return }
 
-  // The opening poem may not have been saved yet.
-  save(@draft)
+  // The opening poem isn't saved until it's changed or put away.
+  if @leaves.is_empty() { save(@draft) }
   open_poem(@saved.change(it => it.add(blank)))
 }
 

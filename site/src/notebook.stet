@@ -31,6 +31,7 @@ pub fn Notebook.open_at(self, id: Int) -> Leaf {
 pub fn Notebook.bookmark(edit self, id: Int) { @last_used = id }
 
 // Saves a change to the leaf that its writer has `seen`, and returns the leaf that now holds it.
+// That's a new one if another tab has changed the poem meanwhile, so that both versions are kept.
 pub fn Notebook.save(edit self, seen: Leaf, poem: Poem) -> Leaf {
   claim result.poem == poem and @leaves.has(result)
   claim @leaves.first_where(other => other.id == result.id) == result
@@ -41,6 +42,10 @@ pub fn Notebook.save(edit self, seen: Leaf, poem: Poem) -> Leaf {
   // And if that's still there, no second poem is made.
   claim if (old @leaves).first_where(other => other.id == seen.id) == seen {
     result.id == seen.id and @leaves.size == old @leaves.size
+  }
+
+  if @leaves.first_where(other => other.id == seen.id) is some(stored) and stored != seen {
+    return Leaf { id: @add(poem), poem }
   }
 
   leaf = Leaf { id: seen.id, poem }
