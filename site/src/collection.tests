@@ -204,6 +204,28 @@ test "a saved word that's off its digit is never shown, and the saved text isn't
   expect tab.stored(:local, "notebook.unread") == damaged
 }
 
+fn damage(tab: BrowserTab, from: Str, to: Str) {
+  text = tab.stored(:local, "notebook") else ""
+  expect text.contains(from)
+  tab.store(:local, "notebook", text.replace(from, to))
+  tab.reload()
+}
+
+fn titles(tab: BrowserTab) -> List<Text> {
+  tab.click("My poems")
+  shown = tab.texts(css(".open span"))
+  tab.click("Close")
+  shown
+}
+
+test "one poem that can't be read doesn't take the others with it" {
+  tab = open_muted()
+  begin(tab, "now")
+  begin(tab, "hum")
+  damage(tab, `"hum"`, `"humm"`)
+  expect titles(tab) == ["Now", "How I wish"]
+}
+
 test "when another tab deletes the open poem, Undo can't write it over the next one" {
   (first, second) = (open_muted(), open_muted())
   first.click("New poem")
