@@ -226,6 +226,44 @@ test "one poem that can't be read doesn't take the others with it" {
   expect titles(tab) == ["Now", "How I wish"]
 }
 
+fn download_unread(tab: BrowserTab) -> Text {
+  tab.click("My poems")
+  tab.click("Download it")
+  (tab.downloads().last() else panic("no file")).text()
+}
+
+test "whatever is damaged, each poem is either listed or can be downloaded, after later saves too" {
+  set_time_limit(120s)
+  tab = open_muted()
+  for text in ["now", "hum", "she"] { begin(tab, text) }
+  tab.click("My poems")
+  expect not tab.is_visible("Download it")
+  tab.click("Close")
+
+  (from, to, spoiled) = each(
+    (`"wish"`, `"wishes"`, ["How I wish"]),
+    (`"setting"`, `"article"`, ["Now"]),
+    (`"hum"`, `"hum!"`, ["Hum"]),
+    (`"id":3`, `"id":null`, ["She"]),
+    (`"pi"`, `"tau"`, ["She", "Hum", "Now", "How I wish"]),
+    (`"next_id"`, "", ["She", "Hum", "Now", "How I wish"]),
+  )
+  damage(tab, from, to)
+  everything: List<Text> = ["She", "Hum", "Now", "How I wish"]
+  listed = everything.filter(title => not spoiled.has(title))
+  expect titles(tab) == listed
+
+  // A second mishap doesn't push out the first.
+  begin(tab, "may")
+  damage(tab, `"may"`, `"maybe"`)
+  begin(tab, "see")
+  tab.reload()
+  expect titles(tab).join(", ")
+    == "See, {if listed.is_empty() { "How I wish" } else { listed.join(", ") }}"
+  file = download_unread(tab).lower_ascii()
+  for title in spoiled + ["maybe"] { expect file.contains("\"{title.cut(' ').0.lower_ascii()}") }
+}
+
 test "when another tab deletes the open poem, Undo can't write it over the next one" {
   (first, second) = (open_muted(), open_muted())
   first.click("New poem")
