@@ -1,4 +1,5 @@
 // The header's buttons for starting a poem, and for going back to an earlier one.
+import browser
 import icons { Icon }
 import widgets/dialog
 import ./birthdays { BirthdayDialog }
@@ -34,6 +35,12 @@ view PoemList(on.close) {
           <PoemRow leaf={leaf} on.open={on.close()}/>
         }
       </ul>
+      if not desk.unread.is_empty() {
+        <p>"Some of what was saved couldn't be read, and has been set aside."</p>
+        <button on.click={Files.download(File([desk.unread.join("\n")], "unread-poems.txt"))}>
+          <Icon name={icons.download}/>"Download it"
+        </button>
+      }
       <button on.click={on.close()}>"Close"</button>
     </div>
   </dialog.Dialog>

@@ -1,3 +1,4 @@
+import json
 import test_tabs { BrowserTab, css }
 import ./helpers { poem_of }
 import ./page_helpers { board, choose, notebook_text, open_muted, select }
@@ -196,12 +197,11 @@ test "each new poem leaves all the earlier ones as they were" {
 test "a saved word that's off its digit is never shown, and the saved text isn't lost" {
   tab = open_muted()
   choose(tab, "a")
-  damaged = (tab.stored(:local, "notebook") else "").replace(`"wish"`, `"dream"`)
-  tab.store(:local, "notebook", damaged)
-  tab.reload()
+  damage(tab, `"wish"`, `"dream"`)
+  damaged = json.parse(tab.stored(:local, "notebook") else "").at("leaves").item(0).json()
   expect board(tab) == "3how 1I 4wish"
   choose(tab, "I")
-  expect tab.stored(:local, "notebook.unread") == damaged
+  expect download_unread(tab) == damaged
 }
 
 fn damage(tab: BrowserTab, from: Str, to: Str) {

@@ -12,8 +12,9 @@ import ./sound
 import ./verdict
 import ./words { Word }
 
-live saved = storage.slot("notebook", Notebook(), on.outside_change: turn_to(@leaf.id))
+live saved = storage.slot("notebook", Notebook(), from_text: read_notebook, on.outside_change: turn_to(@leaf.id))
 pub live leaves = @saved.value.leaves
+pub live unread = @saved.value.unread
 
 // The open poem, as this tab last read or wrote it.
 var leaf: Leaf = @saved.value.open_at(@saved.value.last_used)
@@ -60,6 +61,8 @@ pub live foreseen = if @considered is some(word) {
 }
 
 pub live stuck_places = verdict.stuck_places(@foreseen)
+
+fn read_notebook(text: Str) -> Notebook? { notebook.read_saved(text) }
 
 pub fn consider(take word: Word?) { @considered = word }
 

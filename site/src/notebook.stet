@@ -1,22 +1,54 @@
 // All of someone's poems. Each keeps the digits that it was begun on, so choosing other digits
 // starts a new poem, and never moves words onto them.
-import json { Json }
+import json { Json, RawJson }
 import ./poem { Poem }
 import ./words { Word }
 
 pub data Leaf { key id: Int, poem: Poem }
+pub Leaf is Json
 
 // Other files can't write these fields, so a poem is only changed or lost in the ways claimed here.
 pub type Notebook {
   pub readonly leaves: List<Leaf> = [],
   pub readonly last_used: Int = 0,
   next_id: Int = 1,
+  // Saved text that couldn't be read. It's carried along, so that its writer can download it.
+  pub readonly unread: List<Text> = [],
 }
   claim every method except [save, remove] { @leaves.starts_with(old @leaves) }
+  claim every method { @unread == old @unread }
 
 pub Notebook is Json
 
 pub fn Notebook.new() -> Notebook { Notebook {} }
+
+// A saved notebook whose leaves haven't been read yet.
+data Unopened {
+  leaves: List<RawJson>,
+  last_used: Int = 0,
+  next_id: Int = 1,
+  unread: List<Text> = [],
+}
+
+Unopened is Json
+
+pub fn read_saved(text: Str) -> Notebook {
+  json.decode_saved<Notebook>(text) catch _ { salvage(text) }
+}
+
+// Reads each leaf by itself, so that a damaged one doesn't take the others with it.
+fn salvage(text: Str) -> Notebook {
+  saved = json.try_decode<Unopened>(text) else return Notebook { unread: [text] }
+  var found = Notebook { last_used: saved.last_used, next_id: saved.next_id, unread: saved.unread }
+  for raw in saved.leaves {
+    match json.try_decode<Leaf>(raw.text()) {
+      some(leaf) => found.leaves.push(leaf)
+      none => found.unread.push(raw.text())
+    }
+  }
+
+  found
+}
 
 // If that leaf has been deleted, this gives the newest. An empty notebook opens on HOW I WISH.
 pub fn Notebook.open_at(self, id: Int) -> Leaf {

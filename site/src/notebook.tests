@@ -1,4 +1,4 @@
-import ./helpers { poem_of }
+import ./helpers { birthday, poem_of }
 
 test "a new poem doesn't write over one that was saved ahead of the counter" {
   var notebook = Notebook()
@@ -13,4 +13,13 @@ test "a deleted poem's id isn't used again, since another tab may still have it 
   deleted = notebook.add(Poem(:pi))
   notebook.remove(deleted)
   expect notebook.add(Poem(:pi)) != deleted
+}
+
+test "a notebook that's saved reads back as it was" {
+  var notebook = read_saved("not a notebook")
+  first = notebook.add(poem_of("how I wish."))
+  _ = notebook.add(poem_of("go. rivers", source: birthday("1990-06-02")))
+  notebook.remove(notebook.add(Poem(:pi)))
+  notebook.bookmark(first)
+  expect read_saved(json.encode(notebook)) == notebook
 }
