@@ -172,6 +172,18 @@ test "nor does it by Undo, or by putting its poem away" {
   expect tab.texts(css(".open span")) == [newest, "How I wish a comet"]
 }
 
+test "words outlast a browser that's killed" {
+  tab = open_muted()
+  tab.type("Type a word", "I ")
+  on_disk = tab.stored(:local, "notebook")
+  tab.type("Type a word", "could hibernate ")
+
+  // What's in this area can go back to how it was a minute ago.
+  tab.store(:local, "notebook", on_disk, is_heard: false)
+  tab.reload()
+  expect board(tab) == "3how 1I 4wish 1I 5could 9hibernate"
+}
+
 test "writing goes on when the browser can't save" {
   tab = open_muted()
   tab.set_storage_full(true)
