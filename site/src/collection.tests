@@ -155,7 +155,7 @@ test "a tab that has missed another's words doesn't write over them" {
   tab = open_muted()
   tab.type("Type a word", "I ")
   missed = notebook_text(poem_of("how I wish I could recollect pi"))
-  tab.store(:local, "notebook", missed, is_heard: false)
+  tab.store(:unsent, "notebook", missed, is_heard: false)
   tab.type("Type a word", "dance ")
   expect board(tab) == "3how 1I 4wish 1I 5dance" and tab.screen().contains("both versions")
   tab.click("My poems")
@@ -165,7 +165,7 @@ test "a tab that has missed another's words doesn't write over them" {
 test "nor does it by Undo, or by putting its poem away" {
   tab = open_muted()
   tab.type("Type a word", "I ")
-  tab.store(:local, "notebook", notebook_text(poem_of("how I wish a comet")), is_heard: false)
+  tab.store(:unsent, "notebook", notebook_text(poem_of("how I wish a comet")), is_heard: false)
   (button, newest) = each(("Undo", "How I wish"), ("New poem", "An empty poem"))
   tab.click(button)
   tab.click("My poems")
@@ -182,6 +182,19 @@ test "words outlast a browser that's killed" {
   tab.store(:local, "notebook", on_disk, is_heard: false)
   tab.reload()
   expect board(tab) == "3how 1I 4wish 1I 5could 9hibernate"
+}
+
+test "poems that an earlier release saved are carried over, and stay deleted once they're deleted" {
+  tab = open_muted()
+  tab.store(:local, "notebook", notebook_text(poem_of("now I sing.")))
+  tab.reload()
+  expect board(tab) == "3now 1I 4sing."
+  begin(tab, "hum")
+  tab.reload()
+  expect titles(tab) == ["Hum", "Now I sing."]
+  for title in ["Hum", "Now I sing."] { delete(tab, title) }
+  tab.reload()
+  expect titles(tab) == []
 }
 
 test "writing goes on when the browser can't save" {
@@ -210,16 +223,16 @@ test "a saved word that's off its digit is never shown, and the saved text isn't
   tab = open_muted()
   choose(tab, "a")
   damage(tab, `"wish"`, `"dream"`)
-  damaged = json.parse(tab.stored(:local, "notebook") else "").at("leaves").item(0).json()
+  damaged = json.parse(tab.stored(:unsent, "notebook") else "").at("leaves").item(0).json()
   expect board(tab) == "3how 1I 4wish"
   choose(tab, "I")
   expect download_unread(tab) == damaged
 }
 
 fn damage(tab: BrowserTab, from: Str, to: Str) {
-  text = tab.stored(:local, "notebook") else ""
+  text = tab.stored(:unsent, "notebook") else ""
   expect text.contains(from)
-  tab.store(:local, "notebook", text.replace(from, to))
+  tab.store(:unsent, "notebook", text.replace(from, to))
   tab.reload()
 }
 

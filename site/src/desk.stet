@@ -1,7 +1,7 @@
 // The poem that's being written, and the place in it where the next word goes.
 import storage
-import widgets/toasts
 import extra/undo
+import widgets/toasts
 import ./advice { Advice }
 import ./changes { Change }
 import ./digits { Source, max_words }
@@ -12,7 +12,18 @@ import ./sound
 import ./verdict
 import ./words { Word }
 
-live saved = storage.slot("notebook", Notebook(), from_text: read_notebook, on.outside_change: turn_to(@leaf.id))
+// Earlier releases kept the notebook here. It stands in until the first save.
+live left_by_earlier_release = storage.slot("notebook", Notebook(), from_text: read_notebook)
+
+// Unlike `:local`, this area outlasts a browser that's killed.
+live saved = storage.slot(
+  "notebook",
+  @left_by_earlier_release.value,
+  from_text: read_notebook,
+  area: :unsent,
+  on.outside_change: turn_to(@leaf.id),
+)
+
 pub live leaves = @saved.value.leaves
 pub live unread = @saved.value.unread
 

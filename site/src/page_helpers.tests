@@ -20,7 +20,7 @@ pub fn notebook_text(poem: Poem) -> Text {
 // Opens the page on a poem that would take too long to type.
 pub fn open_on(poem: Poem) -> BrowserTab {
   tab = open_muted()
-  tab.store(:local, "notebook", notebook_text(poem))
+  tab.store(:unsent, "notebook", notebook_text(poem))
   tab
 }
 
