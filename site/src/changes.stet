@@ -4,7 +4,7 @@ import random
 import ./digits { max_words }
 import ./entry
 import ./muse
-import ./poem { Poem, keeps_stops }
+import ./poem { Poem, keeps_other_words, keeps_stops, only_adds_words, same_sentence }
 import ./verdict
 import ./words { Word }
 
@@ -24,6 +24,20 @@ pub fn apply(poem: Poem, at: Int, change: Change) -> Poem {
   claim if change is :choose(word) | :type_in(word) {
     keeps_stops(poem, result)
       and if fits(poem, at, word) { result.word_at(at) == word } else { result == poem }
+  }
+
+  // The tray's promise still holds once its word is taken.
+  claim if change is :choose(word) | :type_in(word) and verdict.can_suggest(poem, at, word) {
+    verdict.has_ending(result, at)
+  }
+
+  // Only typing and full stops give another word a new meaning.
+  claim if change is :choose(_) | :lift { keeps_other_words(poem, result, at) }
+  claim if change is :surprise(_) {
+    only_adds_words(poem, result) and every other: Int {
+      other == result.sentence_limit(poem.sentence_start(at)) - 1
+        or result.has_stop(other) == poem.has_stop(other)
+    }
   }
 
   claim if change is :lift {
@@ -48,7 +62,12 @@ pub fn apply(poem: Poem, at: Int, change: Change) -> Poem {
   var changed = copy poem
   match change {
     :choose(word) => _ = changed.place(at, word)
-    :type_in(word) => if changed.place(at, word) { reread(edit changed, at - 1) }
+    :type_in(word) => if changed.place(at, word) {
+      proof verdict.taking_advice(poem, changed, at, word)
+      spec placed = changed
+      reread(edit changed, at - 1)
+      proof rereading_keeps_ending(placed, changed, at)
+    }
     :lift => changed.lift(at)
     :toggle_stop => {
       changed.toggle_stop(at)
@@ -81,4 +100,24 @@ spec fn is_spelled(poem: Poem, at: Int, word: Word) -> Bool {
 
 fn reread(edit poem: Poem, at: Int) {
   if entry.better_meaning(poem, at) is some(word) { _ = poem.place(at, word) }
+}
+
+// A word is only reread in a sentence that's stuck, so it's not in this one.
+proof fn rereading_keeps_ending(before: Poem, after: Poem, at: Int) {
+  require 0 <= at <= before.slots.size and after.slots.size == before.slots.size
+  require keeps_other_words(before, after, at - 1) and keeps_stops(before, after)
+  require identical(after, before) or (at > 0 and not verdict.has_ending(before, at - 1))
+  claim if verdict.has_ending(before, at) { verdict.has_ending(after, at) }
+
+  if identical(after, before) { return }
+  if not before.has_stop(at - 1) {
+    verdict.same_ending(before, at - 1, at)
+    return
+  }
+
+  same_sentence(before, after, at)
+  prove before.sentence_start(at) == at
+  prove after.frame(at).lengths == before.frame(at).lengths
+  prove after.frame(at).placed == before.frame(at).placed
+  prove after.frame(at) == before.frame(at)
 }

@@ -38,6 +38,16 @@ pub fn read_entry(text: Str, poem: Poem, at: Int) -> Entry {
     every meaning in lexicon.look_up(text) { not can_suggest(poem, at, meaning) }
   }
 
+  // Nothing that fits is refused, and nothing in the list is asked about.
+  claim (result is :not_letters) == (Letters.of(text) is none)
+  claim if result is :wrong_length(count) {
+    count == text.size and count != poem.source.letters(at)
+  }
+
+  claim if result is :unlisted(own) {
+    own == text and text.size == poem.source.letters(at) and lexicon.look_up(text).is_empty()
+  }
+
   letters = Letters.of(text) else return :not_letters
   if text.size != poem.source.letters(at) { return :wrong_length(text.size) }
   meanings = lexicon.look_up(text)

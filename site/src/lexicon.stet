@@ -15,6 +15,9 @@ pub type Shelf { pub readonly length: Int, pub readonly kind: Kind, pub readonly
 // Some spellings are several words. "Dream" is a noun and a verb.
 pub fn look_up(text: Str) -> List<Word> {
   claim every word in result { word.text.equals_no_case_ascii(text) }
+  claim every shelf in shelves {
+    every word in shelf.words { result.has(word) == word.text.equals_no_case_ascii(text) }
+  }
 
   shelves.flat_map(shelf => shelf.words.filter(word => word.text.equals_no_case_ascii(text)))
 }
