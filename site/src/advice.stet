@@ -27,6 +27,15 @@ pub fn advise(poem: Poem, at: Int, shelves: [Shelf]) -> Advice {
 
   claim every dead_end in result.dead_ends { not is_good_choice(poem, at, dead_end.word, shelves) }
 
+  // So any word of the right length can be found in the tray.
+  claim every shelf in shelves {
+    every word in shelf.words {
+      if word.text.size == poem.source.letters(at) {
+        result.suggested.has(word) or result.dead_ends.any(dead_end => dead_end.word == word)
+      }
+    }
+  }
+
   (frame, start) = (poem.frame(at), poem.sentence_start(at))
   var advice = Advice {}
   for shelf in shelves {

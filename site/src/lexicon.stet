@@ -23,6 +23,10 @@ pub fn look_up(text: Str) -> List<Word> {
 }
 
 pub fn shelve(words: [Word]) -> List<Shelf> {
+  claim every word in words {
+    any shelf in result { shelf.words.has(word) }
+  }
+
   var shelved = List<Shelf>()
   for word in words {
     (length, kind) = (word.text.size, word.kind)
