@@ -204,6 +204,19 @@ test "writing goes on when the browser can't save" {
   expect board(tab) == "3how 1I 4wish 1a 5comet"
 }
 
+test "My poems says that poems are saved only while they are" {
+  tab = open_muted()
+  for (is_full, text) in [(true, "a"), (true, "comet"), (false, "hesitated")] {
+    tab.set_storage_full(is_full)
+    tab.type("Type a word", "{text} ")
+    if tab.is_visible("Dismiss") { tab.click("Dismiss") }
+    tab.click("My poems")
+    expect tab.has_text(css("dialog"), "Poems are saved") == not is_full
+    expect tab.has_text(css("dialog"), "couldn't be saved") == is_full
+    tab.click("Close")
+  }
+}
+
 test "each new poem leaves all the earlier ones as they were" {
   tab = open_muted()
   for text in ["now", "may", "see", "hum"] {
