@@ -29,7 +29,11 @@ view PoemList(on.close) {
   <dialog.Dialog aria-label="Saved poems" on.close={on.close()}>
     <div class="stack">
       <h2>"My poems"</h2>
-      <p class="muted">"Poems are saved in this browser as you write them."</p>
+      if desk.has_unsaved_changes {
+        <p>"Your latest changes couldn't be saved. Copy the text before you leave this page."</p>
+      } else {
+        <p class="muted">"Poems are saved in this browser as you write them."</p>
+      }
       <ul class="list" tabindex="-1">
         for leaf in desk.leaves.reversed() {
           <PoemRow leaf={leaf} on.open={on.close()}/>

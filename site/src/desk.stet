@@ -26,6 +26,7 @@ live saved = storage.slot(
 
 pub live leaves = @saved.value.leaves
 pub live unread = @saved.value.unread
+pub live has_unsaved_changes = @saved.has_failed
 
 // The open poem, as this tab last read or wrote it.
 var leaf: Leaf = @saved.value.open_at(@saved.value.last_used)
