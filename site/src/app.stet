@@ -15,7 +15,8 @@ import ./status { Status }
 import ./tray { Tray }
 
 // A poem is only written over by `commit`, which goes through `changes.apply`, by Undo and Redo, or
-// by `begin_poem`, which saves it as it is.
+// by `begin_poem`, which saves it as it is. These claims don't stop the functions that may store
+// the notebook from replacing all of it.
 claim never uses notebook.Notebook.save except [desk.save]
 
 claim never uses desk.save except [desk.commit, desk.step_back, desk.step_forward, desk.begin_poem]
