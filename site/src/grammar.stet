@@ -22,6 +22,7 @@ pub type State =
   | after_be(Person)       // she is …
   | complement(Person)     // she is not …
   | after_degree           // she is very …
+  | after_quality(Person)  // she is quiet
   | maybe_object           // she sings
   | maybe_clause           // she hopes
   | after_object           // she finds a river
@@ -30,7 +31,13 @@ pub type State =
   | situated               // she sleeps tonight
 
 pub fn State.can_end(self) -> Bool {
-  self is :maybe_object | :maybe_clause | :after_object | :complete | :described | :situated
+  self is :after_quality(_)
+    | :maybe_object
+    | :maybe_clause
+    | :after_object
+    | :complete
+    | :described
+    | :situated
 }
 
 pub fn is_sentence(words: [Word]) -> Bool { state_after(words) is some(state) and state.can_end() }
@@ -76,12 +83,14 @@ pub fn follow(state: State, kind: Kind) -> State? {
     :after_be(person) if kind.tag is :negation | :frequency => :complement(person)
     :after_be(person) | :complement(person) => begin_complement(person, kind)
     :after_degree => if kind.tag is :adjective { :described } else { none }
+    :after_quality(person) =>
+      continue_phrase(role_after_be(person), :adjective, kind) else follow_description(kind)
     :maybe_object => begin_phrase(:object, kind) else carry_on(kind)
     :maybe_clause => begin_phrase(:subject, kind) else carry_on(kind)
     :after_object if kind.tag is :of => :phrase(:object, :not_yet)
-    :described if kind.tag is :adverb => none
+    :described => follow_description(kind)
     :situated if kind.tag is :adverb | :setting => none
-    :after_object | :complete | :described | :situated => carry_on(kind)
+    :after_object | :complete | :situated => carry_on(kind)
   }
 }
 
@@ -187,11 +196,19 @@ table after_verb(takes: Takes) -> State {
 
 fn begin_complement(person: Person, kind: Kind) -> State? {
   match kind.tag {
-    :adjective => :described
+    :adjective => :after_quality(person)
     :degree => :after_degree
     :preposition => :phrase(:object, :not_yet)
-    else => begin_phrase(if person is :many { :object } else { :likeness }, kind)
+    else => begin_phrase(role_after_be(person), kind)
   }
+}
+
+fn role_after_be(person: Person) -> Role {
+  if person is :many { :object } else { :likeness }
+}
+
+fn follow_description(kind: Kind) -> State? {
+  if kind.tag is :adverb { none } else { carry_on(kind) }
 }
 
 // These can follow a clause that's already whole.

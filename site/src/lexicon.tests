@@ -48,6 +48,24 @@ expect not is_grammatical(
   )
 )
 
+test "adjectives can come between any form of be and a noun that needs no article" {
+  (opening, takes_plural) = each(
+    ("I am", false),
+    ("she is not", false),
+    ("I was never", false),
+    ("we are", true),
+    ("you were not", true),
+    ("she could never be", true),
+    ("be", true),
+  )
+  start = "{opening} {each("quiet", "old pale quiet")}"
+  expect among("rain friends friend Venus me", "{start} _")
+    == if takes_plural { "rain friends" } else { "rain" }
+  expect is_grammatical("{start} rain of summer softly tonight")
+}
+
+expect not is_grammatical(each("I am quiet old", "I am quiet softly", "I am very quiet rain"))
+
 // The words of the list that make a sentence when they're put in the blank.
 fn that_fit(pattern: Str) -> Text {
   spellings = Set.of(shelves.flat_map(shelf => shelf.words.map(word => "{word.text}"))).keys()

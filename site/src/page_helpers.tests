@@ -24,6 +24,18 @@ pub fn open_on(poem: Poem) -> BrowserTab {
   tab
 }
 
+// Begins a poem on a date such as "1990-04-12".
+pub fn open_on_birthday(date: Str, order: Str) -> BrowserTab {
+  tab = open_muted()
+  tab.click("Birthdays")
+  tab.type("Birthday 1", date)
+  tab.type("How you write dates", order)
+  tab.click("Start the poem")
+  tab
+}
+
+pub fn crosses(tab: BrowserTab) -> Int { tab.count(css(".place.stuck")) }
+
 // Each place up to the last word, as its digit and then its word, as in "3how 1 4wish."
 pub fn board(tab: BrowserTab) -> Text {
   places = tab.texts(css(".place")).map(text => text.replace(" ", ""))

@@ -44,9 +44,9 @@ PastVerb = slept Ending | found Object Ending | sang MaybeObject | knew MaybeCla
 MaybeObject = Ending | Object Ending
 MaybeClause = Ending | Statement
 
-# An adjective straight after "be" is all of its complement, so "I am quiet rain" is left out.
-OneComplement = Quality | ObjectPronoun Ending | DeterminedOne OfObject Ending | rain OfObject Ending
-ManyComplement = OneComplement | DeterminedMany OfObject Ending | rivers OfObject Ending
+# A plural follows "are" or "be", and never "am", "is" or "was".
+OneComplement = Quality | ObjectPronoun Ending | OneThing OfObject Ending
+ManyComplement = OneComplement | ManyThings OfObject Ending
 Quality = Adjective LateEnding | very Adjective LateEnding | beneath Object Ending
 
 # How comes before when, as in "she sleeps softly tonight".

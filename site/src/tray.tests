@@ -1,5 +1,5 @@
 import test_tabs { css }
-import ./page_helpers { board, choose, open_muted, open_rows }
+import ./page_helpers { board, choose, crosses, open_muted, open_on_birthday, open_rows }
 
 with test_tabs
 
@@ -41,4 +41,15 @@ test "a row opens to show as many more words as it said" {
   before = tab.count(css(".choice"))
   tab.click("9 more nouns")
   expect tab.count(css(".choice")) == before + 9
+}
+
+test "a plain sentence with be gets no cross" {
+  (date, sentence, expected) = each(
+    ("1254-01-01", "I am quiet rain.", 0),
+    ("2337-01-01", "we are old friends.", 0),
+    ("3237-01-01", "she is old friends.", 1),
+  )
+  tab = open_on_birthday(date, "Year first")
+  tab.type("Type a word", sentence)
+  expect tab.count(css(".board .block")) == 4 and crosses(tab) == expected
 }
