@@ -45,6 +45,9 @@ spec fn clashes(first: Kind, second: Kind) -> Bool {
     // "Could sang" or "could is".
     :modal => second.tag is :verb(:third_person | :past, _) | :be(_) | :was | :modal
 
+    // "Am soon".
+    :be(_) | :was | :plain_be => second.tag is :setting
+
     // "A owl", "each owls" or "seven owl".
     :a => second.takes_an or second.tag is not :noun | :adjective
     :an => not second.takes_an or second.tag is not :noun | :adjective

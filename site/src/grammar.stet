@@ -89,7 +89,7 @@ pub fn follow(state: State, kind: Kind) -> State? {
     :maybe_clause => begin_phrase(:subject, kind) else carry_on(kind)
     :after_object if kind.tag is :of => :phrase(:object, :not_yet)
     :described => follow_description(kind)
-    :situated if kind.tag is :adverb | :setting => none
+    :situated if kind.tag is :adverb | :setting | :location => none
     :after_object | :complete | :situated => carry_on(kind)
   }
 }
@@ -105,7 +105,7 @@ fn begin_sentence(kind: Kind) -> State? {
 }
 
 fn set_scene(kind: Kind) -> State? {
-  if kind.tag is :adverb | :setting { :clause } else { begin_clause(kind) }
+  if kind.tag is :adverb | :setting | :location { :clause } else { begin_clause(kind) }
 }
 
 fn begin_clause(kind: Kind) -> State? {
@@ -197,6 +197,7 @@ table after_verb(takes: Takes) -> State {
 fn begin_complement(person: Person, kind: Kind) -> State? {
   match kind.tag {
     :adjective => :after_quality(person)
+    :location => :described
     :degree => :after_degree
     :preposition => :phrase(:object, :not_yet)
     else => begin_phrase(role_after_be(person), kind)
@@ -215,7 +216,7 @@ fn follow_description(kind: Kind) -> State? {
 fn carry_on(kind: Kind) -> State? {
   match kind.tag {
     :adverb => :described
-    :setting => :situated
+    :setting | :location => :situated
     :preposition | :direction => :phrase(:object, :not_yet)
     :conjunction | :subordinator => :joined
     else => none

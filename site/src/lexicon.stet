@@ -96,6 +96,7 @@ table tag_for(heading: Str) -> Tag? {
   "adjective"                      => :adjective
   "adverb"                         => :adverb
   "setting"                        => :setting
+  "location"                       => :location
   "frequency"                      => :frequency
   "degree"                         => :degree
   "preposition"                    => :preposition

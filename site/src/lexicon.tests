@@ -66,6 +66,27 @@ test "adjectives can come between any form of be and a noun that needs no articl
 
 expect not is_grammatical(each("I am quiet old", "I am quiet softly", "I am very quiet rain"))
 
+const places =
+  "here nearby outside overhead upstairs elsewhere somewhere downstream everywhere underwater"
+
+const times = "now soon again later today forever someday tonight tomorrow meanwhile eventually"
+
+test "a word of place can follow any form of be, and a word of time can't" {
+  opening = each("I am", "she is not", "I was never", "we are", "we were", "I could not be", "be")
+  expect among("{places} {times}", "{opening} _") == places
+}
+
+test "a sentence goes on after a word of place as it does after an adjective" {
+  expect among(places, "I am _ {each("tonight", "outside", "with you", "and I sing")}") == places
+  expect among(places, "I am _ {each("softly", "rain", "tonight outside")}") == ""
+}
+
+test "anywhere else, a word of place goes where a word of time does" {
+  both = "{places} {times}"
+  expect among(both, each("_ I sing", "I sing softly _", "I am quiet _")) == both
+  expect among(both, each("I _ sing", "I sing _ softly", "I sing tonight _")) == ""
+}
+
 // The words of the list that make a sentence when they're put in the blank.
 fn that_fit(pattern: Str) -> Text {
   spellings = Set.of(shelves.flat_map(shelf => shelf.words.map(word => "{word.text}"))).keys()

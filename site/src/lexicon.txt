@@ -75,8 +75,10 @@ secretly silently suddenly tenderly carefully curiously endlessly patiently perf
 cheerfully faithfully fearlessly gracefully peacefully recklessly restlessly
 
 # setting
-now here soon again later today nearby forever outside someday tonight overhead tomorrow upstairs
-elsewhere meanwhile somewhere downstream eventually everywhere underwater
+now soon again later today forever someday tonight tomorrow meanwhile eventually
+
+# location
+here nearby outside overhead upstairs elsewhere somewhere downstream everywhere underwater
 
 # frequency
 also never often still always rarely seldom usually sometimes frequently

@@ -1,7 +1,8 @@
 // All of someone's poems. Each keeps the digits that it was begun on, so choosing other digits
 // starts a new poem, and never moves words onto them.
 import json { Json, RawJson }
-import ./poem { Poem }
+import ./lexicon
+import ./poem { Poem, keeps_stops }
 import ./words { Word }
 
 pub data Leaf { key id: Int, poem: Poem }
@@ -33,7 +34,26 @@ data Unopened {
 Unopened is Json
 
 pub fn read_saved(text: Str) -> Notebook {
-  json.decode_saved<Notebook>(text) catch _ { salvage(text) }
+  var found = json.decode_saved<Notebook>(text) catch _ { salvage(text) }
+  for edit leaf in found.leaves { tag_locations(edit leaf.poem) }
+  found
+}
+
+const locations =
+  lexicon.shelves.filter(shelf => shelf.kind.tag is :location).flat_map(shelf => shelf.words)
+
+// Earlier releases saved "here" with the same tag as "soon".
+fn tag_locations(edit poem: Poem) {
+  claim poem.source == (old poem).source and keeps_stops(old poem, poem)
+  claim every at: Int { poem.word_at(at)?.text == (old poem).word_at(at)?.text }
+
+  for at in 0..poem.slots.size {
+    if poem.word_at(at) is some(word) and word.kind.tag is :setting {
+      if locations.first_where(it => it.text == word.text) is some(tagged) {
+        _ = poem.place(at, tagged)
+      }
+    }
+  }
 }
 
 // Reads each leaf by itself, so that a damaged one doesn't take the others with it.

@@ -1,4 +1,5 @@
 import ./helpers { birthday, poem_of }
+import ./page_helpers { notebook_text }
 
 test "a new poem doesn't write over one that was saved ahead of the counter" {
   var notebook = Notebook()
@@ -22,4 +23,14 @@ test "a notebook that's saved reads back as it was" {
   notebook.remove(notebook.add(Poem(:pi)))
   notebook.bookmark(first)
   expect read_saved(json.encode(notebook)) == notebook
+}
+
+test "a word of place that was saved with the tag of a word of time is read as a word of place" {
+  poem = poem_of(
+    "I am here. I sometimes disappear. everywhere. I go soon.",
+    source: birthday("1990-04-12"),
+  )
+  text = notebook_text(poem)
+  expect text.contains(`"location"`)
+  expect read_saved(text.replace(`"location"`, `"setting"`)).leaves == [Leaf { id: 0, poem }]
 }

@@ -5,7 +5,7 @@
 # are tagged like it. A dash is a phrase with no words.
 
 Sentence = alas Sentence | how Clause | and Scene | Scene | BareVerb
-Scene = Clause | softly Clause | tonight Clause
+Scene = Clause | softly Clause | Setting Clause
 Clause = Statement | alas Clause
 
 # A verb agrees with its subject.
@@ -47,9 +47,10 @@ MaybeClause = Ending | Statement
 # A plural follows "are" or "be", and never "am", "is" or "was".
 OneComplement = Quality | ObjectPronoun Ending | OneThing OfObject Ending
 ManyComplement = OneComplement | ManyThings OfObject Ending
-Quality = Adjective LateEnding | very Adjective LateEnding | beneath Object Ending
+Quality = Adjective LateEnding | very Adjective LateEnding | here LateEnding | beneath Object Ending
 
 # How comes before when, as in "she sleeps softly tonight".
 Ending = LateEnding | softly LateEnding
-LateEnding = Onward | tonight Onward
+LateEnding = Onward | Setting Onward
+Setting = tonight | here
 Onward = - | beneath Object Ending | toward Object Ending | and Scene | because Scene

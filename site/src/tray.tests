@@ -47,9 +47,21 @@ test "a plain sentence with be gets no cross" {
   (date, sentence, expected) = each(
     ("1254-01-01", "I am quiet rain.", 0),
     ("2337-01-01", "we are old friends.", 0),
+    ("1247-01-01", "I am here tonight.", 0),
     ("3237-01-01", "she is old friends.", 1),
   )
   tab = open_on_birthday(date, "Year first")
   tab.type("Type a word", sentence)
   expect tab.count(css(".board .block")) == 4 and crosses(tab) == expected
+}
+
+test "a word of place is suggested after be, and a word of time is a dead end" {
+  tab = open_on_birthday("1990-04-12", "Day first")
+  tab.type("Type a word", "I am ")
+  open_rows(tab)
+  offered = tab.texts(css(".choice.block"))
+  expect offered.has("here") and not offered.has("soon")
+  (text, expected) = each(("here", 0), ("soon", 1))
+  tab.type("Type a word", "{text}.")
+  expect board(tab) == "1I 2am 4{text}." and crosses(tab) == expected
 }

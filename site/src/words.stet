@@ -29,6 +29,7 @@ pub type Tag =
   | adjective  // quiet
   | adverb     // softly
   | setting    // tonight
+  | location   // here
   | frequency  // never
   | degree     // very
   | negation   // not
@@ -85,7 +86,7 @@ pub fn Word.part(self) -> Part {
     :noun | :plural | :mass | :name => :noun
     :verb(_, _) | :be(_) | :was | :plain_be | :modal => :verb
     :adjective => :adjective
-    :adverb | :setting | :frequency | :degree | :negation => :adverb
+    :adverb | :setting | :location | :frequency | :degree | :negation => :adverb
     :subject(_) | :object | :pronoun(_) => :pronoun
     :a | :an | :the | :each | :several => :determiner
     :preposition | :direction | :of => :preposition
