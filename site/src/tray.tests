@@ -1,5 +1,5 @@
-import test_tabs { css }
-import ./page_helpers { board, choose, crosses, open_muted, open_on_birthday, open_rows }
+import test_tabs { BrowserTab, css }
+import ./page_helpers { board, choose, crosses, open_muted, open_on_birthday, open_rows, select }
 
 with test_tabs
 
@@ -64,4 +64,32 @@ test "a word of place is suggested after be, and a word of time is a dead end" {
   (text, expected) = each(("here", 0), ("soon", 1))
   tab.type("Type a word", "{text}.")
   expect board(tab) == "1I 2am 4{text}." and crosses(tab) == expected
+}
+
+fn good_uses(tab: BrowserTab) -> List<Text> { tab.texts(css(".use:has(.block) small")) }
+
+const after_an_article: List<Text> = ["a noun, like river", "an adjective, like quiet"]
+
+test "the writer can say that it's an honour" {
+  tab = open_muted()
+  tab.type("Type a word", "I could recollect an honour ")
+  expect tab.is_visible("a honour") and good_uses(tab) == []
+  tab.click("Switch to “an”")
+  expect tab.is_visible("an honour") and good_uses(tab) == after_an_article
+  tab.press_in("honour as a noun, like river", "enter")
+  tab.click("Full stop")
+  expect tab.screen().contains("How I wish I could recollect an honour!") and crosses(tab) == 0
+  tab.reload()
+  select(tab, 6)
+  expect crosses(tab) == 0 and tab.texts(css(".choice.block")).has("an")
+}
+
+test "and that it's a unison" {
+  tab = open_muted()
+  tab.type("Type a word", "I could recollect an unison ")
+  expect tab.is_visible("an unison") and good_uses(tab) == after_an_article
+  for (button, shown, good) in [("a", "a unison", 0), ("an", "an unison", 2)] {
+    tab.press_in("Switch to “{button}”", "enter")
+    expect tab.is_visible(shown) and good_uses(tab).size == good
+  }
 }
