@@ -1,5 +1,9 @@
 import test_tabs { BrowserTab, css }
-import ./page_helpers { board, choose, crosses, open_muted, open_on_birthday, open_rows, select }
+import ./digits { Birthdays, Source }
+import ./page_helpers {
+  board, choose, crosses, open_muted, open_on, open_on_birthday, open_rows, select,
+}
+import ./poem { Poem }
 
 with test_tabs
 
@@ -92,4 +96,69 @@ test "and that it's a unison" {
     tab.press_in("Switch to “{button}”", "enter")
     expect tab.is_visible(shown) and good_uses(tab).size == good
   }
+}
+
+// An empty poem with room for "a zephyr sleeps" and "a zephyr candle vanishes".
+fn open_for(article: Str) -> BrowserTab {
+  open_on(Poem(Source.birthdays(Birthdays { dates: [], digits: [article.size, 6, 6, 8] })))
+}
+
+fn say_article(tab: BrowserTab, article: Str, text: Str) {
+  if not tab.is_visible("{article} {text}") { tab.click("Switch to “{article}”") }
+  expect tab.is_visible("{article} {text}")
+}
+
+test "however a word is spelled, the tray and the crosses go by the article that its writer gave" {
+  set_time_limit(120s)
+  (text, said, written) = (each("zephyr", "octave"), each("a", "an"), each("a", "an"))
+  (hint, ending) = each((after_an_article[0], "sleeps."), (after_an_article[1], "candle vanishes."))
+  tab = open_for(written)
+  tab.paste("Type a word", "{written} {text} {ending}")
+  say_article(tab, said, text)
+  expect good_uses(tab) == if said == written { after_an_article } else { [] }
+  tab.press_in("{text} as {hint}", "enter")
+
+  expected = if said == written { 0 } else { 1 }
+  expect board(tab).ends_with(".") and crosses(tab) == expected
+  for button in ["Undo", "Redo"] {
+    for _ in 0..3 { tab.click(button) }
+  }
+
+  tab.reload()
+  expect board(tab).ends_with(".") and crosses(tab) == expected
+  select(tab, 0)
+  expect tab.texts(css(".choice.block")).has(written) == (said == written)
+}
+
+test "a word of the list keeps its writer's article too, whatever is typed after it" {
+  tab = open_for("a")
+  tab.type("Type a word", "a anchor")
+  say_article(tab, "a", "anchor")
+  tab.press_in(each("anchor as a noun, like river", "Type a word"), "enter")
+  tab.type("Type a word", "sleeps.")
+  expect board(tab) == "1a 6anchor 6sleeps." and crosses(tab) == 0
+}
+
+test "an answer lasts while its word is in the field, and doesn't carry over to the next" {
+  tab = open_for("a")
+  tab.type("Type a word", "a octave")
+  say_article(tab, "a", "octave")
+  tab.press_in("Type a word", "enter")
+  expect tab.is_visible("a octave")
+  match each("retyped", "cleared", "placed") {
+    "retyped" => tab.type("Type a word", "oboist")
+    "cleared" => tab.press("escape")
+    else => tab.press_in("octave as an adjective, like quiet", "enter")
+  }
+
+  tab.type("Type a word", "octave")
+  expect tab.is_visible("an octave")
+}
+
+test "nor to the same word again in a pasted line" {
+  tab = open_for("a")
+  tab.paste("Type a word", "a octave octave ")
+  say_article(tab, "a", "octave")
+  tab.press_in("octave as an adjective, like quiet", "enter")
+  expect board(tab) == "1a 6octave" and tab.is_visible("an octave")
 }
