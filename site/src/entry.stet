@@ -60,12 +60,16 @@ pub fn read_entry(text: Str, poem: Poem, at: Int) -> Entry {
 pub fn better_meaning(poem: Poem, at: Int) -> Word? {
   claim if result is some(word) {
     poem.word_at(at) is some(was)
+      and was.has_guessed_article()
       and word.text.equals_no_case_ascii(was.text)
       and not has_ending(poem, at)
       and can_suggest(poem, at, word)
   }
 
   word = try poem.word_at(at)
+
+  // The list's meanings would undo the article that the writer chose.
+  if not word.has_guessed_article() { return none }
   if verdict.judge(poem, at) is not :stuck(_) { return none }
   lexicon.look_up(word.text).first_where(other => not verdict.is_dead_end(copy poem, at, other))
 }
@@ -78,6 +82,8 @@ pub fn first_piece(typed: Str) -> Piece? {
   end = try typed.bytes.find_where(byte => byte is ' ' | ',' | '.' | '!')
   Piece { text: typed[..end], has_stop: typed[end] is '.' | '!', rest: typed[end + 1..] }
 }
+
+pub fn first_word(typed: Str) -> Text { first_piece(typed)?.text else typed }
 
 expect first_piece("moon") is none
 expect first_piece("moon. a") == Piece { text: "moon", has_stop: true, rest: " a" }

@@ -24,6 +24,9 @@ h3 { margin: 0; color: var(--faint); font: italic 1rem/2.1rem var(--font-heading
 
 .note { margin: 0.8rem 0; color: var(--faint); font-size: 0.95rem }
 
+.article { display: flex; flex-wrap: wrap; align-items: center; gap: 0.4rem 0.8rem }
+.article strong { color: var(--brass); font: italic 1.1rem var(--font-heading) }
+
 .uses { display: grid; grid-template-columns: repeat(auto-fill, minmax(15rem, 1fr)); gap: 0.6rem }
 .use { display: flex; align-items: center; gap: 0.6rem }
 .use small { color: var(--faint); font-size: 0.85rem }

@@ -58,9 +58,17 @@ view WayOut() {
 }
 
 view Uses(text: Letters) {
+  live noun = typing.with_chosen_article(Use.noun.applied_to(text))
+  live article = if @noun.kind.takes_an { "an" } else { "a" }
+  live other_article = if @noun.kind.takes_an { "a" } else { "an" }
+
+  <p class="note article">
+    <span>"Would you say " <strong aria-live="polite">"{@article} {@noun.text}"</strong>"?"</span>
+    <button class="small" on.click={typing.switch_article()}>"Switch to “{@other_article}”"</button>
+  </p>
   <div class="uses">
     for use in Use.all {
-      word = use.applied_to(text)
+      word = typing.with_chosen_article(use.applied_to(text))
       <div class="use">
         <Choice
           word={word}

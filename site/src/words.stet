@@ -57,6 +57,14 @@ pub fn Word.new(take text: Letters, tag: Tag) -> Word {
   Word { text, kind: Kind { tag, takes_an } }
 }
 
+// Spelling can't settle "a" or "an", so a writer may overrule the guess.
+pub fn Word.with_other_article(take self) -> Word {
+  if @kind.tag is :noun | :adjective { @kind.takes_an = not @kind.takes_an }
+  self
+}
+
+pub fn Word.has_guessed_article(self) -> Bool { @kind == Word(@text, @kind.tag).kind }
+
 fn starts_with_vowel_sound(text: Str) -> Bool {
   if ["hour", "honest", "honor", "heir"].any(start => text.starts_with(start)) { return true }
   like_you = [
