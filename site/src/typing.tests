@@ -1,4 +1,4 @@
-import test_tabs { css }
+import test_tabs { BrowserTab, css }
 import ./digits { Birthdays, Source }
 import ./helpers { poem_of_letters }
 import ./page_helpers { board, choose, open_muted, open_on, select }
@@ -36,6 +36,28 @@ test "a rubbed-out word can be replaced from the tray, or skipped with Enter" {
   tab.paste(field, "a moon could ")
   tab.press_in(field, "home")
   for _ in 0..4 { tab.press("delete") }
+  if each(false, true) {
+    choose(tab, "comet")
+    expect board(tab) == "3how 1I 4wish 1a 5comet" and tab.value(field) == "could "
+  } else {
+    tab.press("enter")
+    expect board(tab) == "3how 1I 4wish 1a 5could" and tab.value(field) == ""
+  }
+}
+
+// Selects the first characters of the field.
+fn select_start(tab: BrowserTab, count: Int) {
+  tab.press_in(field, "home")
+  for _ in 0..count { tab.press("shift+right") }
+}
+
+test "the rest of the line also waits when the space goes with the refused word" {
+  tab = open_muted()
+  tab.paste(field, "a moon could ")
+  (selected, presses) = each((5, 1), (0, 5))
+  select_start(tab, selected)
+  for _ in 0..presses { tab.press("delete") }
+  expect board(tab) == "3how 1I 4wish 1a" and tab.value(field) == "could "
   if each(false, true) {
     choose(tab, "comet")
     expect board(tab) == "3how 1I 4wish 1a 5comet" and tab.value(field) == "could "
