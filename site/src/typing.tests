@@ -1,5 +1,5 @@
 import test_tabs { BrowserTab, css }
-import ./digits { Birthdays, Source }
+import ./digits { Birthdays, Digit, Source }
 import ./helpers { poem_of_letters }
 import ./page_helpers { board, choose, open_muted, open_on, select }
 import ./poem { Poem }
@@ -67,12 +67,16 @@ test "the rest of the line also waits when the space goes with the refused word"
   }
 }
 
+fn open_on_digits(digits: List<Digit>) -> BrowserTab {
+  open_on(Poem(Source.birthdays(Birthdays { dates: [], digits })))
+}
+
 // Every digit is a 4, so nothing but the field keeps a word from slipping.
 test "once a refused word is mended, each word of the line is on the digit that it was meant for" {
   set_time_limit(120s)
   line = [("owls", " "), ("sing", ". "), ("alas", ", "), ("cats", " "), ("hide", "!")]
   (spoiled, mistake, key) = (each(0..5), each("ox", "it's", "zzzz"), each("delete", "backspace"))
-  tab = open_on(Poem(Source.birthdays(Birthdays { dates: [], digits: [4] })))
+  tab = open_on_digits([4])
   var pasted = ""
   for at, (text, mark) in line {
     pasted.add("{if at == spoiled { mistake } else { text }}{mark}")
@@ -88,6 +92,72 @@ test "once a refused word is mended, each word of the line is on the digit that 
 
   for letter in line[spoiled].0.chars { tab.press("{letter}") }
   expect board(tab) == "4owls 4sing. 4alas 4cats 4hide." and tab.value(field) == ""
+}
+
+fn press_keys(tab: BrowserTab, text: Str) {
+  for key in text.chars {
+    tab.press(if key == ' ' { "space" } else { "{key}" })
+  }
+}
+
+type Rubbing = forward | backward | at_once
+
+fn rub_out(tab: BrowserTab, count: Int, way: Rubbing) {
+  select_start(tab, if way is :forward { 0 } else { count })
+  if way is :backward { tab.press("right") }
+  for _ in 0..if way is :at_once { 1 } else { count } {
+    tab.press(if way is :backward { "backspace" } else { "delete" })
+  }
+}
+
+type Mending = retyped | sent | chosen | skipped
+
+test "however a refused word and its marks are rubbed out, the line waits for its writer" {
+  set_time_limit(120s)
+  (marks, way, mending) = (each(" ", ". ", "!"), each(Rubbing.all), each(Mending.all))
+  tab = open_on_digits([4])
+  tab.paste(field, "owls ca{marks}cats hide.")
+  rub_out(tab, 2 + marks.size, way)
+  expect board(tab) == "4owls" and tab.value(field) == "cats hide."
+  match mending {
+    :retyped => press_keys(tab, "find ")
+    :sent => press_keys(tab, "find")
+    :chosen => choose(tab, "find")
+    :skipped => {}
+  }
+
+  if mending is :sent | :skipped { tab.press("enter") }
+  expect board(tab) == "4owls{if mending is :skipped { "" } else { " 4find" }} 4cats 4hide."
+  expect tab.value(field) == ""
+}
+
+test "the line waits while its later words are edited too" {
+  tab = open_on_digits([4])
+  tab.paste(field, "ox grain cats ")
+  rub_out(tab, each(3, 4, 9), each(Rubbing.forward, :at_once))
+  tab.press("end")
+  tab.press("backspace")
+  press_keys(tab, " hide ")
+  expect board(tab) == "" and tab.value(field).ends_with("cats hide ")
+}
+
+test "a replacement can be typed over the word and its space, or over the whole line" {
+  tab = open_on_digits([4])
+  tab.paste(field, "ox cats ")
+  if each(false, true) { rub_out(tab, 3, :at_once) } else { select_start(tab, 3) }
+  if each(false, true) { tab.type(field, "call. cats ") } else { press_keys(tab, "call.") }
+  expect board(tab) == "4call. 4cats" and tab.value(field) == ""
+}
+
+// With the space gone, the field reads "gold" on the way.
+test "a waiting word isn't joined to the letters before it, unless Enter is pressed" {
+  tab = open_on_digits([4, 3])
+  tab.paste(field, "go old ")
+  select_start(tab, 3)
+  for key in ["right", "backspace", "backspace"] { tab.press(key) }
+  expect board(tab) == "" and tab.value(field) == "gold "
+  tab.press("enter")
+  expect board(tab) == "4gold"
 }
 
 test "only letters count" {
