@@ -74,12 +74,14 @@ pub fn better_meaning(poem: Poem, at: Int) -> Word? {
   lexicon.look_up(word.text).first_where(other => not verdict.is_dead_end(copy poem, at, other))
 }
 
+const marks = ascii_set(" ,.!")
+
 // The word that's typed before a space or a punctuation mark, and what's left after that.
 pub data Piece { text: Text, has_stop: Bool, rest: Text }
 
 // Returns none while the first word is still being typed.
 pub fn first_piece(typed: Str) -> Piece? {
-  end = try typed.bytes.find_where(byte => byte is ' ' | ',' | '.' | '!')
+  end = try typed.bytes.find_in(marks)
   Piece { text: typed[..end], has_stop: typed[end] is '.' | '!', rest: typed[end + 1..] }
 }
 
@@ -87,3 +89,30 @@ pub fn first_word(typed: Str) -> Text { first_piece(typed)?.text else typed }
 
 expect first_piece("moon") is none
 expect first_piece("moon. a") == Piece { text: "moon", has_stop: true, rest: " a" }
+
+// The field held `before`, which began with a refused word, and an edit has made it `after`. This
+// gives what now stands in that word's place. The words that came after it are never part of that,
+// even once there's no mark left between them.
+pub fn replacement(refused: Str, before: Str, after: Str, inserted: Str) -> Text {
+  require before.starts_with(refused)
+
+  later = before.bytes.skip(refused.size, marks)
+  end = if after.ends_with(before[later..]) {
+    after.size - (before.size - later)
+  } else if inserted.is_empty() {
+    min(later, shared_start(before, after))
+  } else if after.starts_with(before[..later]) and inserted != after {
+    later
+  } else {
+    // The writer has typed over both the refused word and the next one.
+    after.size
+  }
+
+  first_word(after.first_bytes(end))
+}
+
+fn shared_start(first: [u8], second: [u8]) -> Int {
+  var count = 0
+  while count < min(first.size, second.size) and first[count] == second[count] { count += 1 }
+  count
+}

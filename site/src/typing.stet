@@ -5,13 +5,16 @@ import ./words { Word }
 
 var typed = ""
 
-// Whether the word in the field was sent, and wasn't placed.
-var was_refused = false
+// The word at the start of the field that was sent and wasn't placed, or what has been made of it
+// since. The rest of the field waits, or it would take that word's digit.
+var refused: Text? = none
+live was_refused = @refused is not none
 
 // Whether the writer has overruled the guess at that word's article.
 var is_article_switched = false
 
-pub live first_word = entry.first_word(@typed)
+pub live first_word = @refused else entry.first_word(@typed)
+live rest_of_line: Text = @typed[@first_word.size..]
 
 pub live entered: Entry? = if @first_word.is_empty() or desk.is_full {
   none
@@ -40,13 +43,13 @@ pub fn with_chosen_article(take word: Word) -> Word {
 fn take_in(text: Str) {
   desk.consider(none)
   @typed = text
-  @was_refused = false
+  @refused = none
   while entry.first_piece(@typed) is some(piece) {
     if @entered is some(:listed(word)) {
       desk.place_typed(with_chosen_article(word))
       @is_article_switched = false
     } else if not piece.text.is_empty() {
-      @was_refused = true
+      @refused = piece.text
       return
     }
 
@@ -55,24 +58,39 @@ fn take_in(text: Str) {
   }
 }
 
-// While a refused word is being replaced, what follows it has to wait, or it would take its digit.
-fn retype(text: Str) {
-  is_rubbed_out = @was_refused and entry.first_piece(text)?.text == "" and not text.is_blank()
-  if entry.first_word(text) != @first_word { @is_article_switched = false }
-  if is_rubbed_out { @typed = text } else { take_in(text) }
+// `inserted` is what this edit has typed or pasted.
+fn retype(text: Str, inserted: Str) {
+  was = @first_word
+  word = if @was_refused {
+    entry.replacement(was, @typed, text, inserted)
+  } else {
+    entry.first_word(text)
+  }
+
+  if word != was { @is_article_switched = false }
+
+  // A replacement is ready once there is one, and it no longer runs into the next word.
+  is_ready = not word.is_empty() and word == entry.first_word(text)
+  if is_ready or not @was_refused or text.is_blank() { return take_in(text) }
+  desk.consider(none)
+  @typed = text
+  @refused = word
 }
 
 // Drops the typed word once one has been chosen for it from the tray, and goes on with the rest.
 pub fn skip_word() {
   @is_article_switched = false
-  piece = entry.first_piece(@typed) else return take_in("")
-  if piece.has_stop { desk.stop_after_latest() }
-  take_in(piece.rest)
+  take_in(@rest_of_line)
 }
 
+// A word that runs into the next is sent apart from it, unless the two make one word that fits.
 fn send() {
-  take_in("{@typed} ")
+  joined = entry.first_word(@typed)
+  is_apart = joined != @first_word
+    and (desk.is_full or joined.size != desk.draft.source.letters(desk.cursor))
+  take_in(if is_apart { "{@first_word} {@rest_of_line} " } else { "{@typed} " })
   @typed = @typed.trim()
+  if @was_refused { @refused = entry.first_word(@typed) }
 }
 
 pub view WordField() {
@@ -84,9 +102,9 @@ pub view WordField() {
       autocapitalize="none"
       spellcheck="false"
       value={@typed}
-      on.input={retype(value)}
+      on.input={retype(value, event.text)}
       on.keydown={
-        if event.key == "Escape" { retype("") }
+        if event.key == "Escape" { retype("", "") }
 
         // A key that's held down to clear the field mustn't go on to eat the poem.
         if event.key == "Backspace" and @typed.is_empty() and not event.repeat { desk.lift() }

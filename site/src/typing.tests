@@ -114,21 +114,29 @@ type Mending = retyped | sent | chosen | skipped
 
 test "however a refused word and its marks are rubbed out, the line waits for its writer" {
   set_time_limit(120s)
-  (marks, way, mending) = (each(" ", ". ", "!"), each(Rubbing.all), each(Mending.all))
+  (marks, way) = (each(" ", ". ", "!"), each(Rubbing.all))
   tab = open_on_digits([4])
-  tab.paste(field, "owls ca{marks}cats hide.")
-  rub_out(tab, 2 + marks.size, way)
-  expect board(tab) == "4owls" and tab.value(field) == "cats hide."
-  match mending {
-    :retyped => press_keys(tab, "find ")
-    :sent => press_keys(tab, "find")
-    :chosen => choose(tab, "find")
-    :skipped => {}
-  }
+  var expected = ""
+  for mending in Mending.all {
+    tab.paste(field, "owls ca{marks}cats hide.")
+    rub_out(tab, 2 + marks.size, way)
+    expect board(tab) == "{expected}4owls" and tab.value(field) == "cats hide."
+    match mending {
+      :retyped => press_keys(tab, "find ")
+      :sent => press_keys(tab, "find")
+      :chosen => {
+        choose(tab, "find")
 
-  if mending is :sent | :skipped { tab.press("enter") }
-  expect board(tab) == "4owls{if mending is :skipped { "" } else { " 4find" }} 4cats 4hide."
-  expect tab.value(field) == ""
+        // A pointer that's left over the tray would draw a foreseen word on the board.
+        tab.hover(css("h1"))
+      }
+      :skipped => {}
+    }
+
+    if mending is :sent | :skipped { tab.press("enter") }
+    expected.add("4owls{if mending is :skipped { "" } else { " 4find" }} 4cats 4hide. ")
+    expect board(tab) == expected.trim() and tab.value(field) == ""
+  }
 }
 
 test "the line waits while its later words are edited too" {
@@ -158,6 +166,15 @@ test "a waiting word isn't joined to the letters before it, unless Enter is pres
   expect board(tab) == "" and tab.value(field) == "gold "
   tab.press("enter")
   expect board(tab) == "4gold"
+}
+
+test "a refused word can be replaced after Enter has trimmed it" {
+  tab = open_muted()
+  tab.paste(field, each("\tox", "ox\t"))
+  tab.press("enter")
+  expect tab.value(field) == "ox"
+  tab.type(field, "a ")
+  expect board(tab) == "3how 1I 4wish 1a"
 }
 
 test "only letters count" {
