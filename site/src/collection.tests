@@ -217,6 +217,28 @@ test "My poems says that poems are saved only while they are" {
   }
 }
 
+fn says_saved(tab: BrowserTab) -> Bool {
+  tab.click("My poems")
+  is_saved = tab.has_text(css("dialog"), "Poems are saved")
+  tab.click("Close")
+  is_saved
+}
+
+test "once there's room, a tab whose save failed saves again, and keeps what another wrote" {
+  (first, second) = (open_muted(), open_muted())
+  is_begun_early = each(true, false)
+  if is_begun_early { second.click("New poem") }
+  first.set_storage_full(true)
+  first.type("Type a word", "I ")
+  first.set_storage_full(false)
+  if not is_begun_early { second.click("New poem") }
+  second.type("Type a word", "now ")
+  first.type("Type a word", "could ")
+  expect says_saved(first) and first.is_enabled("Undo")
+  first.reload()
+  expect titles(first) == ["Now", "How I wish I could"]
+}
+
 test "each new poem leaves all the earlier ones as they were" {
   tab = open_muted()
   for text in ["now", "may", "see", "hum"] {
