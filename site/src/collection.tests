@@ -239,6 +239,87 @@ test "once there's room, a tab whose save failed saves again, and keeps what ano
   expect titles(first) == ["Now", "How I wish I could"]
 }
 
+// What a tab does, and the titles that it takes out of the notebook and puts in.
+table Unsaved  | gone: Str | made: Str {
+  write        | "Hum"     | "Hum a."
+  begin        | ""        | "May."
+  write_and_go | "Hum"     | "Hum a,May."
+  delete       | "Hum,See" | "Hum."
+}
+
+table Meanwhile | gone: Str | made: Str {
+  write_other   | "See"     | "See I"
+  write_same    | "Hum"     | "Hum I"
+  begin         | ""        | "Now"
+  delete        | "Hum"     | ""
+}
+
+test "whatever two tabs do around a failed save, the next change saves the work of both" {
+  set_time_limit(120s)
+  (unsaved, meanwhile) = (each(Unsaved.all), each(Meanwhile.all))
+  (first, second) = (open_muted(), open_muted())
+  begin(second, "see")
+  begin(first, "hum")
+
+  first.set_storage_full(true)
+  if unsaved is :write | :write_and_go { first.type("Type a word", "a ") }
+  if unsaved is :begin | :write_and_go { begin(first, "may") }
+  if unsaved is :delete { delete(first, "See") }
+  first.set_storage_full(false)
+
+  if meanwhile is :write_same { open(second, "Hum") }
+  match meanwhile {
+    :write_other | :write_same => second.type("Type a word", "I ")
+    :begin => begin(second, "now")
+    :delete => delete(second, "Hum")
+  }
+
+  (first_board, second_board) = (board(first), board(second))
+  is_full_again = each(false, true)
+  first.set_storage_full(is_full_again)
+  first.click("Full stop")
+  expect says_saved(first) == not is_full_again
+  first.set_storage_full(false)
+
+  // Saving goes on in the same poem.
+  for button in ["Undo", "Redo"] { first.click(button) }
+  expect says_saved(first) and board(first) == "{first_board}."
+  if meanwhile is :write_same | :begin { expect board(second) == second_board }
+
+  gone = "{unsaved.gone},{meanwhile.gone}"
+  everything = "How I wish,See,Hum".split(',').list().filter(title => not gone.contains(title))
+    + "{unsaved.made},{meanwhile.made}".split(',').list().filter(title => title != "")
+  first.reload()
+  expect titles(first).sorted().join(",") == everything.sorted().join(",")
+  expect board(first) == "{first_board}."
+}
+
+test "two tabs whose saves have both failed both save again" {
+  (first, second) = (open_muted(), open_muted())
+  first.set_storage_full(true)
+  begin(first, "hum")
+  begin(second, "now")
+  first.set_storage_full(false)
+  for tab in [first, second, first] {
+    tab.type("Type a word", if board(tab).size < 5 { "I " } else { "sing " })
+  }
+
+  expect not second.screen().contains("both versions")
+  first.reload()
+  expect titles(first) == ["Now I", "Hum I sing", "How I wish"]
+}
+
+test "a tab that saves again says so if it has parted from another's version" {
+  (first, second) = (open_muted(), open_muted())
+  first.set_storage_full(true)
+  first.type("Type a word", "I ")
+  first.set_storage_full(false)
+  second.type("Type a word", "a ")
+  first.type("Type a word", "could ")
+  expect first.screen().contains("both versions")
+  expect titles(second) == ["How I wish I could", "How I wish a"]
+}
+
 test "each new poem leaves all the earlier ones as they were" {
   tab = open_muted()
   for text in ["now", "may", "see", "hum"] {
