@@ -31,11 +31,12 @@ pub fn apply(poem: Poem, at: Int, change: Change) -> Poem {
     verdict.has_ending(result, at)
   }
 
-  // A word whose writer has corrected its article stays just as it is, until it's swapped or lifted.
+  // A word whose writer has corrected its article stays just as it is, until it's swapped or
+  // lifted.
   claim every other: Int {
     if poem.word_at(other) is some(word)
-      and word.kind != Word(word.text, word.kind.tag).kind
-      and (other != at or change is :toggle_stop | :surprise(_)) {
+        and word.kind != Word(word.text, word.kind.tag).kind
+        and (other != at or change is :toggle_stop | :surprise(_)) {
       result.word_at(other) == word
     }
   }

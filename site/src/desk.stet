@@ -28,6 +28,9 @@ pub live leaves = @saved.value.leaves
 pub live unread = @saved.value.unread
 pub live has_unsaved_changes = @saved.has_failed
 
+// What was stored when the latest save failed, which tells this tab's changes from another's.
+var stored_at_failure: Notebook? = none
+
 // The open poem, as this tab last read or wrote it.
 var leaf: Leaf = @saved.value.open_at(@saved.value.last_used)
 pub live draft = @leaf.poem
@@ -144,9 +147,30 @@ action slide_in(at: Int) {
 fn save(poem: Poem) {
   seen = @leaf
   @leaf = @saved.change(it => it.save(seen, poem))
-  if @leaf.id != seen.id {
-    toasts.show("Another tab had changed this poem, so both versions are in My poems.")
+  if @leaf.id != seen.id { tell_of_both_versions() }
+  recover_from_failure()
+}
+
+fn tell_of_both_versions() {
+  toasts.show("Another tab had changed this poem, so both versions are in My poems.")
+}
+
+// This has to follow every change to the notebook. After a failed save, the slot refuses to save
+// over what another tab stores, so the two have to be merged.
+fn recover_from_failure() {
+  earlier = @stored_at_failure.take()
+  if not @saved.has_failed { return }
+  text = Storage.get(:unsent, "notebook") else Storage.get(:local, "notebook")
+  stored = text.map(it => notebook.read_saved(it)) else Notebook()
+  if earlier is some(base) {
+    id = @leaf.id
+    @saved.set(notebook.merge(base, @saved.value, stored, id))
+    @leaf.id = @saved.value.last_used
+    if @leaf.id != id and base.open_at(id).id == id { tell_of_both_versions() }
+    turn_to(@leaf.id)
   }
+
+  if @saved.has_failed { @stored_at_failure = stored }
 }
 
 pub fn step_back() {
@@ -173,11 +197,13 @@ pub fn begin_poem(source: Source) {
 pub fn open_poem(id: Int) {
   @saved.change(it => it.bookmark(id))
   turn_to(id)
+  recover_from_failure()
 }
 
 pub fn delete_poem(id: Int) {
   @saved.change(it => it.remove(id))
   turn_to(@leaf.id)
+  recover_from_failure()
 }
 
 // Undo is cleared for another poem, or one that another tab has changed, since it would erase that.

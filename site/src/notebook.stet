@@ -132,6 +132,52 @@ pub fn Notebook.remove(edit self, id: Int) {
   @leaves.retain(leaf => leaf.id != id)
 }
 
+// A tab has changed `base` into `mine` and couldn't save it, while others have made it `stored`.
+// This has the changes of both. Its bookmark is at the tab's open poem, which gets a new id if
+// another tab has a different poem under its old one.
+pub fn merge(base: Notebook, mine: Notebook, stored: Notebook, open_id: Int) -> Notebook {
+  // A stored poem only goes if this tab changed or deleted that very version.
+  claim every leaf in stored.leaves {
+    result.leaves.has(leaf) or (base.open_at(leaf.id) == leaf and not mine.leaves.has(leaf))
+  }
+
+  // Every poem that this tab has begun or changed is kept.
+  claim every leaf in mine.leaves {
+    base.leaves.has(leaf) or result.leaves.any(kept => kept.poem == leaf.poem)
+  }
+
+  // And a poem that it has deleted or changed doesn't come back as it was.
+  claim every leaf in result.leaves {
+    mine.leaves.any(own => own.poem == leaf.poem)
+      or (stored.leaves.has(leaf) and base.open_at(leaf.id) != leaf)
+  }
+
+  claim result.unread == stored.unread
+
+  var merged = Notebook { ..stored, leaves: [], next_id: max(stored.next_id, mine.next_id) }
+  for leaf in stored.leaves {
+    if base.open_at(leaf.id) != leaf or mine.leaves.has(leaf) {
+      merged.leaves.push(leaf)
+    } else if mine.leaves.first_where(other => other.id == leaf.id) is some(changed) {
+      merged.leaves.push(changed)
+    }
+  }
+
+  var bookmark = open_id
+  for leaf in mine.leaves {
+    if base.leaves.has(leaf) or merged.leaves.has(leaf) { continue }
+    if merged.leaves.any(other => other.id == leaf.id) {
+      id = merged.add(leaf.poem)
+      if leaf.id == open_id { bookmark = id }
+    } else {
+      merged.leaves.push(leaf)
+    }
+  }
+
+  merged.bookmark(bookmark)
+  merged
+}
+
 fn how_i_wish() -> Poem {
   opening = [Word("how", :how), Word("I", :subject(:i)), Word("wish", :verb(:plain, :maybe_clause))]
   var begun = Poem(:pi)
