@@ -1,5 +1,5 @@
 import json
-import test_tabs { BrowserTab, css }
+import test_tabs { BrowserTab, TabStorageArea, css }
 import ./helpers { poem_of }
 import ./page_helpers { board, choose, notebook_text, open_muted, select }
 
@@ -195,6 +195,27 @@ test "poems that an earlier release saved are carried over, and stay deleted onc
   for title in ["Hum", "Now I sing."] { delete(tab, title) }
   tab.reload()
   expect titles(tab) == []
+}
+
+fn is_stored(tab: BrowserTab, word: Str) -> Bool {
+  areas: List<TabStorageArea> = [:local, :session, :device, :tab, :unsent]
+  areas.any(
+    area => tab.stored_keys(area).any(key => (tab.stored(area, key) else "").contains("\"{word}\""))
+  )
+}
+
+test "the old copy lasts until the notebook is saved, and keeps no poem that's deleted" {
+  tab = open_muted()
+  tab.store(:local, "notebook", notebook_text(poem_of("now I sing.")))
+  tab.reload()
+  tab.set_storage_full(true)
+  tab.type("Type a word", "a ")
+  tab.reload()
+  expect board(tab) == "3now 1I 4sing." and is_stored(tab, "sing")
+  tab.set_storage_full(false)
+  delete(tab, "Now I sing.")
+  tab.reload()
+  expect titles(tab) == [] and not is_stored(tab, "sing")
 }
 
 test "writing goes on when the browser can't save" {
