@@ -1,6 +1,7 @@
 import json
 import test_tabs { BrowserTab, TabStorageArea, css }
 import ./helpers { poem_of }
+import ./notebook { Notebook }
 import ./page_helpers { board, choose, notebook_text, open_muted, select }
 
 with test_tabs
@@ -216,6 +217,55 @@ test "the old copy lasts until the notebook is saved, and keeps no poem that's d
   delete(tab, "Now I sing.")
   tab.reload()
   expect titles(tab) == [] and not is_stored(tab, "sing")
+}
+
+type Past = old_copy | old_copy_heard | both_copies | old_tags | damaged
+
+test "however the notebook was stored, deleting a poem erases it everywhere and keeps the rest" {
+  set_time_limit(120s)
+  var book = Notebook()
+  for text in ["now I sing. I could hibernate. go nearby.", "hum"] { _ = book.add(poem_of(text)) }
+  text = json.encode(book)
+  tab = open_muted()
+  past = each(Past.all)
+  if past is :old_copy | :old_copy_heard | :both_copies { tab.store(:local, "notebook", text) }
+  match past {
+    :old_copy | :old_copy_heard => {}
+    :both_copies => tab.store(:unsent, "notebook", text)
+    :old_tags => tab.store(:unsent, "notebook", text.replace(`"location"`, `"setting"`))
+    :damaged => tab.store(:unsent, "notebook", text.replace(`"leaves":[`, `"leaves":[7,`))
+  }
+
+  if past is not :old_copy_heard { tab.reload() }
+  if each(false, true) { open(tab, "Hum") }
+  expect is_stored(tab, "sing")
+  delete(tab, "Now I sing.")
+  expect not is_stored(tab, "sing")
+  tab.reload()
+  expect titles(tab) == ["Hum"]
+}
+
+test "a poem that was deleted while the old copy was kept is erased when the page opens" {
+  tab = open_muted()
+  begin(tab, "hum")
+  tab.store(:local, "notebook", notebook_text(poem_of("now I sing.")))
+  tab.reload()
+  expect not is_stored(tab, "sing") and titles(tab) == ["Hum", "How I wish"]
+}
+
+test "a tab whose save failed keeps its words when another moves the notebook" {
+  first = open_muted()
+  first.store(:local, "notebook", notebook_text(poem_of("now I sing.")))
+  first.reload()
+  second = open_muted()
+  first.set_storage_full(true)
+  first.type("Type a word", "a ")
+  first.set_storage_full(false)
+  begin(second, "hum")
+  expect second.stored(:local, "notebook") is none
+  first.type("Type a word", "comet ")
+  first.reload()
+  expect board(first) == "3now 1I 4sing. 1a 5comet" and titles(first) == ["Hum", "Now I sing."]
 }
 
 test "writing goes on when the browser can't save" {
