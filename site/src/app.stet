@@ -26,6 +26,7 @@ claim never uses Storage.set except [
   desk.begin_poem,
   desk.open_poem,
   desk.delete_poem,
+  desk.remove_old_copies,
   sound.toggle,
 ]
 

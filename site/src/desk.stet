@@ -12,7 +12,7 @@ import ./sound
 import ./verdict
 import ./words { Word }
 
-// Earlier releases kept the notebook here. It stands in until the first save.
+// Earlier releases kept the notebook here. It stands in until the first save, and is then removed.
 live left_by_earlier_release = storage.slot("notebook", Notebook(), from_text: read_notebook)
 
 // Unlike `:local`, this area outlasts a browser that's killed.
@@ -76,6 +76,23 @@ pub live foreseen = if @considered is some(word) {
 }
 
 pub live stuck_places = verdict.stuck_places(@foreseen)
+
+task tidy_storage {
+  restart on @saved.found, @saved.has_failed
+
+  remove_old_copies()
+}
+
+// These would keep poems that have been deleted. A slot makes a ".replaced" copy of any text that
+// it doesn't write back as it was, such as one with old tags.
+fn remove_old_copies() {
+  claim before Storage.set(_, _, _) { Storage.get(:unsent, "notebook") returned some(_) }
+
+  if Storage.get(:unsent, "notebook") is none { return }
+  _ = Storage.set(:local, "notebook", none)
+  _ = Storage.set(:local, "notebook.replaced", none)
+  _ = Storage.set(:unsent, "notebook.replaced", none)
+}
 
 fn read_notebook(text: Str) -> Notebook? { notebook.read_saved(text) }
 
