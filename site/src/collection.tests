@@ -391,6 +391,18 @@ test "a tab that saves again says so if it has parted from another's version" {
   expect titles(second) == ["How I wish I could", "How I wish a"]
 }
 
+test "a tab that has undone all that it couldn't save catches up with the other" {
+  (first, second) = (open_muted(), open_muted())
+  choose(second, "a")
+  first.set_storage_full(true)
+  first.type("Type a word", "cloud ")
+  first.set_storage_full(false)
+  second.type("Type a word", "comet ")
+  first.click("Undo")
+  expect board(first) == board(second) and says_saved(first)
+  expect titles(first) == ["How I wish a comet"]
+}
+
 test "each new poem leaves all the earlier ones as they were" {
   tab = open_muted()
   for text in ["now", "may", "see", "hum"] {
