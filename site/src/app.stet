@@ -9,6 +9,7 @@ import ./collection { Collection }
 import ./controls { Controls }
 import ./desk
 import ./notebook
+import ./picked { PickedWord }
 import ./sheet { Sheet }
 import ./sound
 import ./status { Status }
@@ -63,6 +64,7 @@ view Page() {
         <Board/>
         <Status/>
         <Controls/>
+        <PickedWord/>
         <Tray/>
       </div>
       <Sheet/>

@@ -3,12 +3,19 @@
 import random
 import ./digits { max_words }
 import ./entry
+import ./kinds
 import ./muse
 import ./poem { Poem, keeps_other_words, keeps_stops, only_adds_words, same_sentence }
 import ./verdict
-import ./words { Word }
+import ./words { Kind, Word }
 
-pub type Change = choose(Word) | type_in(Word) | lift | toggle_stop | surprise(seed: Int)
+pub type Change =
+  | choose(Word)
+  | type_in(Word)
+  | give_kind(Kind)
+  | lift
+  | toggle_stop
+  | surprise(seed: Int)
 
 // Returns the poem as it is after a change at one of its places.
 pub fn apply(poem: Poem, at: Int, change: Change) -> Poem {
@@ -31,8 +38,8 @@ pub fn apply(poem: Poem, at: Int, change: Change) -> Poem {
     verdict.has_ending(result, at)
   }
 
-  // A word whose writer has corrected its article stays just as it is, until it's swapped or
-  // lifted.
+  // A word whose writer has corrected its article stays just as it is, until a change is
+  // aimed at that word.
   claim every other: Int {
     if poem.word_at(other) is some(word)
         and word.kind != Word(word.text, word.kind.tag).kind
@@ -41,8 +48,21 @@ pub fn apply(poem: Poem, at: Int, change: Change) -> Poem {
     }
   }
 
+  // And so does one whose writer has said what kind it is.
+  claim every other: Int {
+    if poem.word_at(other) is some(word)
+        and kinds.is_given(word)
+        and (other != at or change is :toggle_stop | :surprise(_)) {
+      result.word_at(other) == word
+    }
+  }
+
+  claim if change is :give_kind(kind) and poem.word_at(at) is some(word) {
+    result.word_at(at) == (Word { ..word, kind, origin: :given }) and keeps_stops(poem, result)
+  }
+
   // Only typing and full stops give another word a new meaning.
-  claim if change is :choose(_) | :lift { keeps_other_words(poem, result, at) }
+  claim if change is :choose(_) | :give_kind(_) | :lift { keeps_other_words(poem, result, at) }
   claim if change is :surprise(_) {
     only_adds_words(poem, result) and every other: Int {
       other == result.sentence_limit(poem.sentence_start(at)) - 1
@@ -77,6 +97,9 @@ pub fn apply(poem: Poem, at: Int, change: Change) -> Poem {
       spec placed = changed
       reread(edit changed, at - 1)
       proof rereading_keeps_ending(placed, changed, at)
+    }
+    :give_kind(kind) => if poem.word_at(at) is some(word) {
+      _ = changed.place(at, Word { ..word, kind, origin: :given })
     }
     :lift => changed.lift(at)
     :toggle_stop => {

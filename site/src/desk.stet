@@ -10,7 +10,7 @@ import ./notebook { Leaf, Notebook }
 import ./poem { Poem }
 import ./sound
 import ./verdict
-import ./words { Word }
+import ./words { Kind, Word }
 
 // Earlier releases kept the notebook here. It stands in until the first save, and is then removed.
 live left_by_earlier_release = storage.slot("notebook", Notebook(), from_text: read_notebook)
@@ -119,6 +119,8 @@ fn put(word: Word, change: Change) {
   move_to(@draft.gap_after(at))
   @latest = at
 }
+
+pub fn give_kind(kind: Kind) { commit(@cursor, :give_kind(kind)) }
 
 pub fn finish_sentence() {
   at = @cursor

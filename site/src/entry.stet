@@ -1,5 +1,6 @@
 // Makes sense of what someone types.
 import ./digits { max_words }
+import ./kinds
 import ./lexicon
 import ./poem { Poem }
 import ./verdict { can_suggest, has_ending }
@@ -8,23 +9,25 @@ import ./words { Letters, Tag, Word }
 pub type Entry = not_letters | wrong_length(Int) | listed(Word) | unlisted(Letters)
 
 // The ways to use a word of one's own.
-pub table Use  | tag: Tag                            | hint: Str {
-  a_name       | :name                               | "a name, like Venus"
-  noun         | :noun                               | "a noun, like river"
-  plural       | :plural                             | "a plural, like rivers"
-  mass         | :mass                               | "a noun, like rain"
-  adjective    | :adjective                          | "an adjective, like quiet"
-  adverb       | :adverb                             | "an adverb, like softly"
-  verb         | :verb(:plain, :maybe_object)        | "a verb, like sing"
-  third_person | :verb(:third_person, :maybe_object) | "a verb, like sings"
-  past         | :verb(:past, :maybe_object)         | "a verb, like sang"
+pub table Use | tag: Tag {
+  a_name | :name
+  noun | :noun
+  plural | :plural
+  mass | :mass
+  adjective | :adjective
+  adverb | :adverb
+  verb | :verb(:plain, :maybe_object)
+  third_person | :verb(:third_person, :maybe_object)
+  past | :verb(:past, :maybe_object)
+  preposition | :preposition
 }
 
 pub fn Use.applied_to(self, text: Letters) -> Word {
   claim result.text.size == text.size
 
   spelling = if self is :a_name { words.capitalized(text) } else { text.lower_ascii() }
-  Word(Letters.of(spelling) else panic("a change of case keeps letters"), @tag)
+  letters = Letters.of(spelling) else panic("a change of case keeps letters")
+  Word { ..Word(letters, @tag), origin: :given }
 }
 
 // A spelling with several meanings is read as one that isn't a dead end, if it has one.
@@ -61,6 +64,7 @@ pub fn better_meaning(poem: Poem, at: Int) -> Word? {
   claim if result is some(word) {
     poem.word_at(at) is some(was)
       and was.has_guessed_article()
+      and not kinds.is_given(was)
       and word.text.equals_no_case_ascii(was.text)
       and not has_ending(poem, at)
       and can_suggest(poem, at, word)
@@ -68,8 +72,8 @@ pub fn better_meaning(poem: Poem, at: Int) -> Word? {
 
   word = try poem.word_at(at)
 
-  // The list's meanings would undo the article that the writer chose.
-  if not word.has_guessed_article() { return none }
+  // The list's meanings would undo the kind or the article that the writer chose.
+  if kinds.is_given(word) or not word.has_guessed_article() { return none }
   if verdict.judge(poem, at) is not :stuck(_) { return none }
   lexicon.look_up(word.text).first_where(other => not verdict.is_dead_end(copy poem, at, other))
 }

@@ -3,6 +3,7 @@ import random
 import ./choice { Choice }
 import ./desk
 import ./entry { Use }
+import ./kinds
 import ./tips { Tips }
 import ./typing
 import ./verdict
@@ -73,9 +74,9 @@ view Uses(text: Letters) {
         <Choice
           word={word}
           is_dead_end={verdict.is_dead_end(desk.draft, desk.cursor, word)}
-          aria-label="{word.text} as {use.hint}"
+          aria-label="{word.text} as {kinds.hint(use.tag)}"
         />
-        <small>{use.hint}</small>
+        <small>{kinds.hint(use.tag)}</small>
       </div>
     }
   </div>

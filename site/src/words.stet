@@ -49,11 +49,14 @@ pub type Tag =
 // This is all that the grammar sees of a word.
 pub data Kind { tag: Tag, takes_an: Bool }
 
-pub data Word { text: Letters, kind: Kind }
+// Who settled a word's kind. There's none for a word that's simply as it's listed.
+pub type Origin = guessed | given
+
+pub data Word { text: Letters, kind: Kind, origin: Origin? = none }
 pub Word is Json
 
 pub fn Word.new(take text: Letters, tag: Tag) -> Word {
-  takes_an = tag is :noun | :adjective and starts_with_vowel_sound(text)
+  takes_an = tag is :noun | :adjective and starts_with_vowel_sound(text.lower_ascii())
   Word { text, kind: Kind { tag, takes_an } }
 }
 
@@ -64,6 +67,13 @@ pub fn Word.with_other_article(take self) -> Word {
 }
 
 pub fn Word.has_guessed_article(self) -> Bool { @kind == Word(@text, @kind.tag).kind }
+
+// The kind that this word would have under another tag. An article that was switched stays so,
+// even under a tag that has no use for one, in case the writer goes back to a noun.
+pub fn Word.kind_as(self, tag: Tag) -> Kind {
+  guess = Word(@text, tag).kind
+  Kind { tag, takes_an: guess.takes_an == @has_guessed_article() }
+}
 
 fn starts_with_vowel_sound(text: Str) -> Bool {
   if ["hour", "honest", "honor", "heir"].any(start => text.starts_with(start)) { return true }
