@@ -4,8 +4,9 @@ import random
 import ./digits { max_words }
 import ./entry
 import ./kinds
+import ./marks { Mark }
 import ./muse
-import ./poem { Poem, keeps_other_words, keeps_stops, only_adds_words, same_sentence }
+import ./poem { Poem, keeps_marks, keeps_other_words, keeps_stops, only_adds_words, same_sentence }
 import ./verdict
 import ./words { Kind, Word }
 
@@ -15,6 +16,7 @@ pub type Change =
   | give_kind(Kind)
   | lift
   | toggle_stop
+  | punctuate(Mark)
   | surprise(seed: Int)
 
 // Returns the poem as it is after a change at one of its places.
@@ -43,7 +45,7 @@ pub fn apply(poem: Poem, at: Int, change: Change) -> Poem {
   claim every other: Int {
     if poem.word_at(other) is some(word)
         and word.kind != Word(word.text, word.kind.tag).kind
-        and (other != at or change is :toggle_stop | :surprise(_)) {
+        and (other != at or change is :toggle_stop | :punctuate(_) | :surprise(_)) {
       result.word_at(other) == word
     }
   }
@@ -52,7 +54,7 @@ pub fn apply(poem: Poem, at: Int, change: Change) -> Poem {
   claim every other: Int {
     if poem.word_at(other) is some(word)
         and kinds.is_given(word)
-        and (other != at or change is :toggle_stop | :surprise(_)) {
+        and (other != at or change is :toggle_stop | :punctuate(_) | :surprise(_)) {
       result.word_at(other) == word
     }
   }
@@ -81,11 +83,25 @@ pub fn apply(poem: Poem, at: Int, change: Change) -> Poem {
     }
   }
 
+  // A mark stays in its place until it's replaced, or there's no word left at it or after it.
+  claim if change is :choose(_) | :type_in(_) | :give_kind(_) { keeps_marks(poem, result) }
+  claim if change is :lift | :toggle_stop | :punctuate(_) {
+    every other in 0..result.slots.size {
+      result.mark(other) == poem.mark(other) or (other == at and change is not :lift)
+    }
+  }
+
+  claim if change is :punctuate(mark) and 0 <= at < poem.slots.size { result.mark(at) == mark }
+  claim if change is :toggle_stop and 0 <= at < poem.slots.size {
+    if poem.has_stop(at) { result.mark(at) is none } else { result.mark(at) is some(:full_stop) }
+  }
+
   claim if change is :surprise(_) and verdict.has_ending(poem, at) {
     verdict.is_whole(result, poem.sentence_start(at))
   }
 
-  claim if change is :toggle_stop | :surprise(_) and poem.word_at(at) is some(word) {
+  claim if change is :toggle_stop | :punctuate(_) | :surprise(_)
+      and poem.word_at(at) is some(word) {
     is_spelled(result, at, word)
   }
 
@@ -105,6 +121,10 @@ pub fn apply(poem: Poem, at: Int, change: Change) -> Poem {
     :toggle_stop => {
       changed.toggle_stop(at)
       reread(edit changed, at)
+    }
+    :punctuate(mark) => {
+      changed.set_mark(at, mark)
+      if changed.has_stop(at) != poem.has_stop(at) { reread(edit changed, at) }
     }
     :surprise(seed) => {
       var rng = random.new(seed)

@@ -73,6 +73,6 @@ table widest(letter: u8) -> F64 {
   'M' or 'W'              => 1.0
   'm' or 'w' or 'A'..='Z' => 0.85
   'f' or 'i' or 'j' or 'l' or 'r' or 's' or 't' => 0.42
-  'a'..='z'               => 0.6
+  'a'..='z' or '?' or '_' => 0.6
   else                    => 0.34
 }

@@ -6,6 +6,7 @@ import ./advice { Advice }
 import ./changes { Change }
 import ./digits { Source, max_words }
 import ./lexicon
+import ./marks { Mark }
 import ./notebook { Leaf, Notebook }
 import ./poem { Poem }
 import ./sound
@@ -136,10 +137,7 @@ pub fn lift() {
 
 pub fn toggle_stop() { commit(@selected, :toggle_stop) }
 
-pub fn stop_after_latest() {
-  at = @latest else @selected
-  if not @draft.has_stop(at) { commit(at, :toggle_stop) }
-}
+pub fn mark_latest(mark: Mark) { commit(@latest else @selected, :punctuate(mark)) }
 
 fn commit(at: Int, change: Change) {
   changed = changes.apply(@draft, at, change)

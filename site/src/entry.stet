@@ -2,6 +2,7 @@
 import ./digits { max_words }
 import ./kinds
 import ./lexicon
+import ./marks { Mark }
 import ./poem { Poem }
 import ./verdict { can_suggest, has_ending }
 import ./words { Letters, Tag, Word }
@@ -9,17 +10,17 @@ import ./words { Letters, Tag, Word }
 pub type Entry = not_letters | wrong_length(Int) | listed(Word) | unlisted(Letters)
 
 // The ways to use a word of one's own.
-pub table Use | tag: Tag {
-  a_name | :name
-  noun | :noun
-  plural | :plural
-  mass | :mass
-  adjective | :adjective
-  adverb | :adverb
-  verb | :verb(:plain, :maybe_object)
+pub table Use  | tag: Tag {
+  a_name       | :name
+  noun         | :noun
+  plural       | :plural
+  mass         | :mass
+  adjective    | :adjective
+  adverb       | :adverb
+  verb         | :verb(:plain, :maybe_object)
   third_person | :verb(:third_person, :maybe_object)
-  past | :verb(:past, :maybe_object)
-  preposition | :preposition
+  past         | :verb(:past, :maybe_object)
+  preposition  | :preposition
 }
 
 pub fn Use.applied_to(self, text: Letters) -> Word {
@@ -78,21 +79,21 @@ pub fn better_meaning(poem: Poem, at: Int) -> Word? {
   lexicon.look_up(word.text).first_where(other => not verdict.is_dead_end(copy poem, at, other))
 }
 
-const marks = ascii_set(" ,.!")
+const separators = ascii_set(" ,;:.!?")
 
 // The word that's typed before a space or a punctuation mark, and what's left after that.
-pub data Piece { text: Text, has_stop: Bool, rest: Text }
+pub data Piece { text: Text, mark: Mark?, rest: Text }
 
 // Returns none while the first word is still being typed.
 pub fn first_piece(typed: Str) -> Piece? {
-  end = try typed.bytes.find_in(marks)
-  Piece { text: typed[..end], has_stop: typed[end] is '.' | '!', rest: typed[end + 1..] }
+  end = try typed.bytes.find_in(separators)
+  Piece { text: typed[..end], mark: marks.typed(typed[end]), rest: typed[end + 1..] }
 }
 
 pub fn first_word(typed: Str) -> Text { first_piece(typed)?.text else typed }
 
 expect first_piece("moon") is none
-expect first_piece("moon. a") == Piece { text: "moon", has_stop: true, rest: " a" }
+expect first_piece("moon. a") == Piece { text: "moon", mark: :full_stop, rest: " a" }
 
 // The field held `before`, which began with a refused word, and an edit has made it `after`. This
 // gives what now stands in that word's place. The words that came after it are never part of that,
@@ -100,7 +101,7 @@ expect first_piece("moon. a") == Piece { text: "moon", has_stop: true, rest: " a
 pub fn replacement(refused: Str, before: Str, after: Str, inserted: Str) -> Text {
   require before.starts_with(refused)
 
-  later = before.bytes.skip(refused.size, marks)
+  later = before.bytes.skip(refused.size, separators)
   end = if after.ends_with(before[later..]) {
     after.size - (before.size - later)
   } else if inserted.is_empty() {

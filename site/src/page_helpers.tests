@@ -57,3 +57,14 @@ pub fn choose(tab: BrowserTab, text: Str) {
 }
 
 pub fn select(tab: BrowserTab, at: Int) { tab.click(css("#place-{at} button")) }
+
+pub fn copied(tab: BrowserTab) -> Text {
+  tab.click("Copy text")
+  tab.copied() else panic("nothing was copied")
+}
+
+pub fn open_new() -> BrowserTab {
+  tab = open_muted()
+  tab.click("New poem")
+  tab
+}

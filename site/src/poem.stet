@@ -3,10 +3,13 @@
 import json { Json }
 import ./digits { Source, max_words }
 import ./lookahead { Frame }
+import ./marks { Mark }
 import ./words { Word }
 
-// A slot with no word is a gap.
-pub data Slot { word: Word? = none, has_stop: Bool = false }
+// A slot with no word is a gap. `has_stop` says that a sentence ends here, with a full stop unless
+// there's another mark.
+pub data Slot { word: Word? = none, has_stop: Bool = false, mark: Mark? = none }
+  where mark is none or mark?.ends_sentence == has_stop
 
 pub type Poem { pub readonly source: Source, pub readonly slots: List<Slot> }
   claim @slots.size <= max_words
@@ -24,6 +27,13 @@ pub fn Poem.word_at(self, at: Int) -> Word? {
 }
 
 pub fn Poem.has_stop(self, at: Int) -> Bool { 0 <= at < @slots.size and @slots[at].has_stop }
+
+pub fn Poem.mark(self, at: Int) -> Mark? {
+  claim @has_stop(at) == (result is some(mark) and mark.ends_sentence)
+
+  if not (0 <= at < @slots.size) { return none }
+  if @slots[at].has_stop { @slots[at].mark else :full_stop } else { @slots[at].mark }
+}
 
 pub fn Poem.word_count(self) -> Int { @slots.count(slot => slot.word is not none) }
 
@@ -44,7 +54,7 @@ pub fn Poem.place(edit self, at: Int, word: Word) -> Bool {
     == (0 <= at <= old @slots.size and at < max_words and word.text.size == @source.letters(at))
   claim if result { @word_at(at) == word } else { identical(self, old self) }
   claim keeps_other_words(old self, self, at)
-  claim keeps_stops(old self, self)
+  claim keeps_stops(old self, self) and keeps_marks(old self, self)
   claim if result { @slots.size == max(old @slots.size, at + 1) }
 
   if not (0 <= at <= @slots.size and at < max_words) { return false }
@@ -59,11 +69,13 @@ pub fn Poem.lift(edit self, at: Int) {
   claim keeps_other_words(old self, self, at)
   claim if not (0 <= at < old @slots.size) { identical(self, old self) }
 
-  // The gaps at the end go, and only their full stops go with them.
+  // The gaps at the end go, and only their marks go with them.
   claim if 0 <= at < old @slots.size { @slots.is_empty() or @word_at(@slots.size - 1) is not none }
   claim every other: Int {
     @has_stop(other) == (other < @slots.size and (old self).has_stop(other))
   }
+
+  claim every other in 0..@slots.size { @mark(other) == (old self).mark(other) }
 
   if not (0 <= at < @slots.size) { return }
   @slots[at].word = none
@@ -79,7 +91,21 @@ pub fn Poem.toggle_stop(edit self, at: Int) {
     other == at or @has_stop(other) == (old self).has_stop(other)
   }
 
-  if 0 <= at < @slots.size { @slots[at].has_stop = not @slots[at].has_stop }
+  @set_mark(at, if @has_stop(at) { none } else { :full_stop })
+}
+
+pub fn Poem.set_mark(edit self, at: Int, mark: Mark?) {
+  claim @source == old @source and @slots.size == old @slots.size
+  claim every other: Int { @word_at(other) == (old self).word_at(other) }
+  claim if 0 <= at < @slots.size { @mark(at) == mark }
+  claim every other: Int { other == at or @mark(other) == (old self).mark(other) }
+
+  if not (0 <= at < @slots.size) { return }
+  @slots[at] = Slot {
+    ..@slots[at],
+    has_stop: mark?.ends_sentence else false,
+    mark: if mark is some(:full_stop) { none } else { mark },
+  }
 }
 
 pub spec fn keeps_other_words(before: Poem, after: Poem, at: Int) -> Bool {
@@ -95,6 +121,10 @@ pub spec fn only_adds_words(before: Poem, after: Poem) -> Bool {
 
 pub spec fn keeps_stops(before: Poem, after: Poem) -> Bool {
   every at: Int { after.has_stop(at) == before.has_stop(at) }
+}
+
+pub spec fn keeps_marks(before: Poem, after: Poem) -> Bool {
+  every at: Int { after.mark(at) == before.mark(at) }
 }
 
 // Where the sentence that `at` is in begins.

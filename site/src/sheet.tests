@@ -1,6 +1,7 @@
 import test_tabs { BrowserTab, css }
 import ./digits { Birthdays, Source }
 import ./helpers { poem_of_letters }
+import ./marks { Mark }
 import ./page_helpers { open_muted, open_on, select }
 import ./poem { Poem }
 
@@ -71,7 +72,7 @@ test "an arc grows with its digit, and a zero's has room for ten letters" {
 const letter_widths = """
   a44 b50 c44 d50 e44 f33 g50 h50 i28 j28 k50 l28 m78 n50 o50 p50 q50 r33 s39 t28 u50 v50 w72 x50 y50
   z44 A72 B67 C67 D72 E61 F56 G72 H72 I33 J39 K72 L61 M89 N72 O72 P56 Q72 R67 S56 T61 U72 V72 W94 X72
-  Y72 Z61 .25 ,25 !33
+  Y72 Z61 .25 ,25 !33 ;28 :28 ?44 _50
   """
 
 fn width_of(letter: u8) -> F64 {
@@ -96,15 +97,14 @@ test "a name in capitals keeps all its letters on the spiral" {
 }
 
 // A word is never wider than its widest letter would be if it were repeated.
-test "every letter fits on an arc of every length, with a full stop or without" {
+test "every letter fits on an arc of every length, with a mark or without" {
   set_time_limit(120s)
   alphabet = "abcdefghijklmnopqrstuvwxyz"
-  (letters, has_stops) = (each(alphabet, alphabet.upper_ascii()), each(false, true))
+  letters = each(alphabet, alphabet.upper_ascii())
+  mark = each(none, some(Mark.full_stop), some(Mark.question))
   every_digit = Source.birthdays(Birthdays { dates: [], digits: [1, 2, 3, 4, 5, 6, 7, 8, 9, 0] })
   var poem = poem_of_letters(letters, 260, source: every_digit)
-  for at in 0..260 {
-    if has_stops { poem.toggle_stop(at) }
-  }
+  for at in 0..260 { poem.set_mark(at, mark) }
 
   tab = open_on(poem)
   cut_short = List.filled_by(260, at => at).filter(at => not is_drawn_whole(tab, at))

@@ -49,7 +49,9 @@ view Segment(poem: Poem, wound: Coil, at: Int) {
   >
     "{poem.source.digit(at)}"
   </text>
-  if word is not none {
+
+  // A gap is left blank, unless it has a mark to show other than the page's own full stop.
+  if word is not none or poem.mark(at) is not none | some(:full_stop) {
     text = verse.written(poem, at)
     <text dy="0.27em" font-size={wound.font_size(span, text)} fill="#2b2118">
       <textPath href="#arc-{at}" startOffset="50%">{text}</textPath>

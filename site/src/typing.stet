@@ -53,7 +53,7 @@ fn take_in(text: Str) {
       return
     }
 
-    if piece.has_stop { desk.stop_after_latest() }
+    if piece.mark is some(mark) { desk.mark_latest(mark) }
     @typed = piece.rest
   }
 }
