@@ -16,6 +16,24 @@ pub table Mark        | text: Str | ends_sentence: Bool | ends_line: Bool {
 
 claim every mark: Mark { mark.ends_sentence == (mark.text is "." | "!" | "?" | ";") }
 
+// What comes between a place and the next, in text from the box.
+pub table Spacing | text: Str {
+  space | " "
+  line | "\n"
+  stanza | "\n\n"
+}
+
+// What a character means in the box.
+pub table plain(character: Char) -> Mark? {
+  ',' => :comma
+  ':' => :colon
+  ';' => :semicolon
+  '.' => :period
+  '!' => :exclamation
+  '?' => :question
+  else => none
+}
+
 // What a key puts when it's typed in the word field.
 pub table typed(key: u8) -> Mark? {
   ','  => :comma
