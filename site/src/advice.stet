@@ -75,7 +75,7 @@ fn obstacle(frame: Frame, at: Int, shelf: Shelf, shelves: [Shelf]) -> Int? {
     can_swap(frame, at, word, sample, shelves)
   }
 
-  if look_ahead(frame.with_word(at, sample), shelves) is :dead_end(place) { place } else { none }
+  if look_ahead(frame.with_word(at, sample), shelves) is :dead_end(place, _) { place } else { none }
 }
 
 // A sentence is still one when a word is swapped for another from its shelf.

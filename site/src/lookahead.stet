@@ -5,8 +5,10 @@ import ./lexicon { Shelf }
 import ./words { Word }
 
 // A sentence that's being written. `placed` has its words and gaps so far, and `lengths` has a
-// length for every place that it could grow to fill.
-pub data Frame { placed: List<Word?>, lengths: List<Int> } where placed.size <= max_words
+// length for every place that it could grow to fill. While the box is reading it, `readings`
+// has the other ways to take each word.
+pub data Frame { placed: List<Word?>, lengths: List<Int>, readings: List<List<Word>> = [] }
+  where placed.size <= max_words
 
 pub fn Frame.word_at(self, at: Int) -> Word? {
   if 0 <= at < @placed.size { @placed[at] } else { none }
@@ -15,20 +17,21 @@ pub fn Frame.word_at(self, at: Int) -> Word? {
 pub fn Frame.with_word(self, at: Int, word: Word) -> Frame {
   require 0 <= at <= @placed.size and at < max_words
   claim result.lengths == @lengths and result.placed.size == max(@placed.size, at + 1)
-  claim result.word_at(at) == word
+  claim result.word_at(at) == word and result.readings.is_empty()
   claim every other: Int { other == at or result.word_at(other) == @word_at(other) }
 
   var placed = copy @placed
   if at == placed.size { placed.push(word) } else { placed[at] = word }
-  Frame { placed, lengths: @lengths }
+  Frame { placed, lengths: @lengths, readings: [] }
 }
 
-// A word that's been placed has to stay, and any other has to come from the shelves.
+// A word that's been placed has to stay, in one of its readings, and any other has to come from the
+// shelves.
 pub spec fn allows(frame: Frame, shelves: [Shelf], at: Int, word: Word) -> Bool {
   0 <= at < frame.lengths.size
     and word.text.size == frame.lengths[at]
     and if frame.word_at(at) is some(placed) {
-      word == placed
+      word == placed or (at < frame.readings.size and frame.readings[at].has(word))
     } else {
       any shelf in shelves { shelf.words.has(word) }
     }
@@ -47,8 +50,8 @@ pub spec fn can_finish(frame: Frame, shelves: [Shelf]) -> Bool {
   any words: List<Word> { finishes(frame, shelves, words) }
 }
 
-// A dead end has the place in the frame that no sentence gets past.
-pub type Outlook = sentence(List<Word>) | dead_end(at: Int)
+// A dead end has the place in the frame that no sentence gets past, and a way to get that far.
+pub type Outlook = sentence(List<Word>) | dead_end(at: Int, beginning: List<Word>)
 
 // One way to begin the sentence.
 type Route { words: List<Word>, state: State }
@@ -58,6 +61,7 @@ type Route { words: List<Word>, state: State }
 // would do equally well.
 pub fn look_ahead(frame: Frame, shelves: [Shelf], variety: Size = 0) -> Outlook {
   claim if result is :sentence(words) { finishes(frame, shelves, words) }
+  claim if result is :dead_end(_, words) { fits(frame, shelves, words) }
   claim (result is :sentence(_)) == can_finish(frame, shelves)
   claim if result is :sentence(shortest) {
     every words: List<Word> {
@@ -68,27 +72,28 @@ pub fn look_ahead(frame: Frame, shelves: [Shelf], variety: Size = 0) -> Outlook 
   var routes: List<Route> = [Route { words: [], state: :start }]
   for at in 0..frame.lengths.size {
     invariant every route in routes { route.words.size == at and fits(frame, shelves, route.words) }
-    invariant covers(routes, frame, shelves, at)
+    invariant routes.size > 0 and covers(routes, frame, shelves, at)
     invariant every words: List<Word> {
       if words.size <= at { not finishes(frame, shelves, words) }
     }
 
-    routes = extend(routes, choices(frame, shelves, at, variety))
-    if routes.is_empty() {
+    longer = extend(routes, choices(frame, shelves, at, variety))
+    if longer.is_empty() {
       prove every words: List<Word> { not finishes(frame, shelves, words) } by {
         grammar.beginnings_are_read(words, at + 1)
       }
 
-      return :dead_end(at)
+      return :dead_end(at, routes[0].words)
     }
 
+    routes = longer
     if at + 1 < frame.placed.size { continue }
     if routes.first_where(route => route.state.can_end()) is some(route) {
       return :sentence(route.words)
     }
   }
 
-  :dead_end(frame.lengths.size - 1)
+  :dead_end(frame.lengths.size - 1, routes[0].words)
 }
 
 // One word of each kind that could stand at this place.
@@ -103,7 +108,8 @@ fn choices(frame: Frame, shelves: [Shelf], at: Size, variety: Size) -> List<Word
 
   length = frame.lengths[at]
   if frame.word_at(at) is some(word) {
-    return if word.text.size == length { [word] } else { [] }
+    readings = if at < frame.readings.size { [word] + frame.readings[at] } else { [word] }
+    return readings.filter(reading => reading.text.size == length)
   }
 
   shelves

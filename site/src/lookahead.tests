@@ -15,7 +15,7 @@ fn few_words() -> List<Word> {
 fn outlook(text: Str, lengths: [Int]) -> Text {
   match look_ahead(frame_of(text, lengths), lexicon.shelve(few_words())) {
     :sentence(words) => words.map(found => found.text).join(" ")
-    :dead_end(at) => "stuck at {at}"
+    :dead_end(at, _) => "stuck at {at}"
   }
 }
 

@@ -165,10 +165,12 @@ pub fn Poem.frame(self, at: Int) -> Frame {
   claim result.placed.size == min(@sentence_limit(at), @slots.size) - first
   claim every i, length in result.lengths { length == @source.letters(first + i) }
   claim every i, word in result.placed { word == @word_at(first + i) }
+  claim result.readings.is_empty()
 
   (start, limit) = (@sentence_start(at), @sentence_limit(at))
   Frame {
     placed: @slots[start..min(limit, @slots.size)].map(slot => slot.word),
     lengths: List.filled_by(limit - start, i => Int(@source.letters(start + i))),
+    readings: [],
   }
 }

@@ -53,9 +53,9 @@ pub fn judge(poem: Poem, at: Int) -> Verdict {
   }
 
   match outlook {
-    :dead_end(_) if frame.placed.is_empty() => :no_room
+    :dead_end(_, _) if frame.placed.is_empty() => :no_room
     :sentence(_) if frame.placed.is_empty() => :unbegun
-    :dead_end(place) => :stuck(poem.sentence_start(at) + place)
+    :dead_end(place, _) => :stuck(poem.sentence_start(at) + place)
     :sentence(words) if words.size == frame.placed.count(word => word is not none) => :whole
     :sentence(_) => :unfinished
   }
