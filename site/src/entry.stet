@@ -66,7 +66,7 @@ pub fn better_meaning(poem: Poem, at: Int) -> Word? {
     poem.word_at(at) is some(was)
       and was.has_guessed_article()
       and not kinds.is_given(was)
-      and word.text.equals_no_case_ascii(was.text)
+      and word == (Word { ..was, kind: word.kind })
       and not has_ending(poem, at)
       and can_suggest(poem, at, word)
   }
@@ -76,7 +76,7 @@ pub fn better_meaning(poem: Poem, at: Int) -> Word? {
   // The list's meanings would undo the kind or the article that the writer chose.
   if kinds.is_given(word) or not word.has_guessed_article() { return none }
   if verdict.judge(poem, at) is not :stuck(_) { return none }
-  lexicon.look_up(word.text).first_where(other => not verdict.is_dead_end(copy poem, at, other))
+  lexicon.look_up(word.text).map(meaning => Word { ..word, kind: meaning.kind }).first_where(other => not verdict.is_dead_end(copy poem, at, other))
 }
 
 const separators = ascii_set(" ,;:.!?")

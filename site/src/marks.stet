@@ -18,19 +18,19 @@ claim every mark: Mark { mark.ends_sentence == (mark.text is "." | "!" | "?" | "
 
 // What comes between a place and the next, in text from the box.
 pub table Spacing | text: Str {
-  space | " "
-  line | "\n"
-  stanza | "\n\n"
+  space           | " "
+  line            | "\n"
+  stanza          | "\n\n"
 }
 
 // What a character means in the box.
 pub table plain(character: Char) -> Mark? {
-  ',' => :comma
-  ':' => :colon
-  ';' => :semicolon
-  '.' => :period
-  '!' => :exclamation
-  '?' => :question
+  ','  => :comma
+  ':'  => :colon
+  ';'  => :semicolon
+  '.'  => :period
+  '!'  => :exclamation
+  '?'  => :question
   else => none
 }
 

@@ -3,12 +3,12 @@
 import json { Json }
 import ./digits { Source, max_words }
 import ./lookahead { Frame }
-import ./marks { Mark }
+import ./marks { Mark, Spacing }
 import ./words { Word }
 
 // A slot with no word is a gap. `has_stop` says that a sentence ends here, with a full stop unless
-// there's another mark.
-pub data Slot { word: Word? = none, has_stop: Bool = false, mark: Mark? = none }
+// there's another mark. Only a place that has come through the box has a spacing.
+pub data Slot { word: Word? = none, has_stop: Bool = false, mark: Mark? = none, spacing: Spacing? = none }
   where mark is none or mark?.ends_sentence == has_stop
 
 pub type Poem { pub readonly source: Source, pub readonly slots: List<Slot> }
@@ -22,6 +22,15 @@ pub Poem is Json
 
 pub fn Poem.new(take source: Source) -> Poem { Poem { source, slots: [] } }
 
+pub fn Poem.from_slots(take source: Source, take slots: List<Slot>) -> Poem {
+  require slots.size <= max_words
+  proved require every at, slot in slots {
+    if slot.word is some(word) { word.text.size == source.letters(at) }
+  }
+
+  Poem { source, slots }
+}
+
 pub fn Poem.word_at(self, at: Int) -> Word? {
   if 0 <= at < @slots.size { @slots[at].word } else { none }
 }
@@ -34,6 +43,12 @@ pub fn Poem.mark(self, at: Int) -> Mark? {
   if not (0 <= at < @slots.size) { return none }
   if @slots[at].has_stop { @slots[at].mark else :full_stop } else { @slots[at].mark }
 }
+
+pub fn Poem.spacing(self, at: Int) -> Spacing? {
+  if 0 <= at < @slots.size { @slots[at].spacing } else { none }
+}
+
+pub fn Poem.is_from_box(self, at: Int) -> Bool { @spacing(at) is not none }
 
 pub fn Poem.word_count(self) -> Int { @slots.count(slot => slot.word is not none) }
 
@@ -54,7 +69,7 @@ pub fn Poem.place(edit self, at: Int, word: Word) -> Bool {
     == (0 <= at <= old @slots.size and at < max_words and word.text.size == @source.letters(at))
   claim if result { @word_at(at) == word } else { identical(self, old self) }
   claim keeps_other_words(old self, self, at)
-  claim keeps_stops(old self, self) and keeps_marks(old self, self)
+  claim keeps_stops(old self, self) and keeps_marks(old self, self) and keeps_spacing(old self, self)
   claim if result { @slots.size == max(old @slots.size, at + 1) }
 
   if not (0 <= at <= @slots.size and at < max_words) { return false }
@@ -77,10 +92,15 @@ pub fn Poem.lift(edit self, at: Int) {
 
   claim every other in 0..@slots.size { @mark(other) == (old self).mark(other) }
 
+  claim every other in 0..@slots.size - 1 { @spacing(other) == (old self).spacing(other) }
+
   if not (0 <= at < @slots.size) { return }
   @slots[at].word = none
   last = @slots.find_last_where(slot => slot.word is not none)
   @slots.truncate(if last is some(position) { position + 1 } else { 0 })
+
+  // No break is left after the last word.
+  if @is_from_box(@slots.size - 1) { @slots[@slots.size - 1].spacing = :space }
 }
 
 pub fn Poem.toggle_stop(edit self, at: Int) {
@@ -98,6 +118,7 @@ pub fn Poem.set_mark(edit self, at: Int, mark: Mark?) {
   claim @source == old @source and @slots.size == old @slots.size
   claim every other: Int { @word_at(other) == (old self).word_at(other) }
   claim if 0 <= at < @slots.size { @mark(at) == mark }
+  claim keeps_spacing(old self, self)
   claim every other: Int { other == at or @mark(other) == (old self).mark(other) }
 
   if not (0 <= at < @slots.size) { return }
@@ -125,6 +146,10 @@ pub spec fn keeps_stops(before: Poem, after: Poem) -> Bool {
 
 pub spec fn keeps_marks(before: Poem, after: Poem) -> Bool {
   every at: Int { after.mark(at) == before.mark(at) }
+}
+
+pub spec fn keeps_spacing(before: Poem, after: Poem) -> Bool {
+  every at: Int { after.spacing(at) == before.spacing(at) }
 }
 
 // Where the sentence that `at` is in begins.

@@ -10,11 +10,18 @@ import ./words { Kind, Letters, Word }
 
 // How a new word is taken unless its sentence needs it another way.
 pub fn first_reading(text: Letters) -> Word {
-  claim result.text == text
+  claim result.text == text and result.is_as_written
   claim result.origin == if lexicon.look_up(text).is_empty() { some(:guessed) } else { none }
 
-  if lexicon.look_up(text).first() is some(meaning) { return Word { text, kind: meaning.kind } }
-  Word { ..Word(text, if text[0] is 'A'..='Z' { :name } else { :noun }), origin: :guessed }
+  if lexicon.look_up(text).first() is some(meaning) {
+    return Word { text, kind: meaning.kind, is_as_written: true }
+  }
+
+  Word {
+    ..Word(text, if text[0] is 'A'..='Z' { :name } else { :noun }),
+    origin: :guessed,
+    is_as_written: true,
+  }
 }
 
 // A listed word may take any of its meanings, and an unlisted one either article and any kind

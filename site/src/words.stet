@@ -52,8 +52,9 @@ pub data Kind { tag: Tag, takes_an: Bool }
 // Who settled a word's kind. There's none for a word that's simply as it's listed.
 pub type Origin = guessed | given
 
-pub data Word { text: Letters, kind: Kind, origin: Origin? = none }
-pub Word is Json
+// A word from the box is as written, so the page gives it no capital.
+pub data Word { text: Letters, kind: Kind, origin: Origin? = none, is_as_written: Bool = false }
+pub Word is Json { omits_defaults = true }
 
 pub fn Word.new(take text: Letters, tag: Tag) -> Word {
   takes_an = tag is :noun | :adjective and starts_with_vowel_sound(text.lower_ascii())
