@@ -102,6 +102,18 @@
   font-size: 0.8rem;
 }
 
+.guessed {
+  position: absolute;
+  z-index: 2;
+  inset: 25% auto auto 0.35rem;
+  display: grid;
+  border-radius: 50%;
+  background: #fbf1dc;
+  color: var(--ink);
+  font-size: 0.85rem;
+  pointer-events: none;
+}
+
 @keyframes slide-in {
   0% { translate: 16rem; opacity: 0; animation-timing-function: ease-in }
   15% { opacity: 1 }

@@ -7,6 +7,7 @@ import ./kinds
 import ./marks { Mark }
 import ./muse
 import ./poem { Poem, keeps_marks, keeps_other_words, keeps_stops, only_adds_words, same_sentence }
+import ./rewriting
 import ./verdict
 import ./words { Kind, Word }
 
@@ -18,14 +19,19 @@ pub type Change =
   | toggle_stop
   | punctuate(Mark)
   | surprise(seed: Int)
+  | rewrite(Text)
 
 // Returns the poem as it is after a change at one of its places.
 pub fn apply(poem: Poem, at: Int, change: Change) -> Poem {
   require change is not :surprise(_) or 0 <= at <= poem.slots.size
-  claim shifts_no_word(poem, result, at)
+  claim result.source == poem.source
 
-  // Only a surprise puts words where it wasn't aimed.
-  claim change is :surprise(_) or every other: Int {
+  // The box replaces the whole poem, and has shown each word with its digit.
+  claim change is :rewrite(_) or shifts_no_word(poem, result, at)
+  claim if change is :rewrite(text) { result == rewriting.rewritten(poem, text) }
+
+  // Apart from that, only a surprise puts words where it wasn't aimed.
+  claim change is :surprise(_) | :rewrite(_) or every other: Int {
     other == at or (result.word_at(other) is none) == (poem.word_at(other) is none)
   }
 
@@ -45,6 +51,7 @@ pub fn apply(poem: Poem, at: Int, change: Change) -> Poem {
   claim every other: Int {
     if poem.word_at(other) is some(word)
         and word.kind != Word(word.text, word.kind.tag).kind
+        and change is not :rewrite(_)
         and (other != at or change is :toggle_stop | :punctuate(_) | :surprise(_)) {
       result.word_at(other) == word
     }
@@ -54,6 +61,7 @@ pub fn apply(poem: Poem, at: Int, change: Change) -> Poem {
   claim every other: Int {
     if poem.word_at(other) is some(word)
         and kinds.is_given(word)
+        and change is not :rewrite(_)
         and (other != at or change is :toggle_stop | :punctuate(_) | :surprise(_)) {
       result.word_at(other) == word
     }
@@ -130,6 +138,7 @@ pub fn apply(poem: Poem, at: Int, change: Change) -> Poem {
       var rng = random.new(seed)
       muse.finish_sentence(edit changed, at, edit rng)
     }
+    :rewrite(text) => changed = rewriting.rewritten(poem, text)
   }
 
   changed

@@ -1,9 +1,11 @@
 // The buttons between the board and the tray.
 import icons { Icon }
+import ./box { TextBox }
 import ./desk
 import ./typing { WordField }
 
 pub view Controls() {
+  var is_box_open = false
   live has_stop = desk.draft.has_stop(desk.selected)
   live can_finish = match desk.judged {
     :unbegun | :unfinished => true
@@ -27,6 +29,7 @@ pub view Controls() {
     <button disabled={not @can_finish} on.click={desk.finish_sentence()}>
       <Icon name={icons.sparkles}/>"Surprise me"
     </button>
+    <button on.click={@is_box_open = true}>"Edit as text"</button>
     <button
       class="ghost icon"
       aria-label="Undo"
@@ -46,4 +49,5 @@ pub view Controls() {
       <Icon name={icons.redo_2}/>
     </button>
   </div>
+  if @is_box_open { <TextBox on.close={@is_box_open = false}/> }
 }

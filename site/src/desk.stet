@@ -33,7 +33,7 @@ pub live has_unsaved_changes = @saved.has_failed
 var stored_at_failure: Notebook? = none
 
 // The open poem, as this tab last read or wrote it.
-var leaf: Leaf = @saved.value.open_at(@saved.value.last_used)
+pub var leaf: Leaf = @saved.value.open_at(@saved.value.last_used)
 pub live draft = @leaf.poem
 
 pub var history = undo.History<Poem>.new(max_steps: 200)
@@ -139,11 +139,26 @@ pub fn toggle_stop() { commit(@selected, :toggle_stop) }
 
 pub fn mark_latest(mark: Mark) { commit(@latest else @selected, :punctuate(mark)) }
 
+// `seen` is the poem that the box was opened on. Another tab may have changed or deleted it since,
+// and the text mustn't be written over what has taken its place.
+pub fn use_text(seen: Leaf, text: Str) {
+  if @leaf != seen {
+    if changes.apply(seen.poem, 0, :rewrite(text)) == seen.poem { return }
+    @leaf = seen
+  }
+
+  commit(0, :rewrite(text))
+  move_to(none)
+}
+
 fn commit(at: Int, change: Change) {
   changed = changes.apply(@draft, at, change)
   if changed == @draft { return }
   @history.record(@draft)
   for other, slot in changed.slots {
+    // The blocks of a whole text would take up to a minute to slide in.
+    if change is :rewrite(_) { break }
+
     // A word that has only been reread doesn't slide in again.
     is_new = @draft.word_at(other) is none or (other == at and change is :choose(_) | :type_in(_))
     if is_new and slot.word != @draft.word_at(other) { slide_in(other) }

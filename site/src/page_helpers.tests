@@ -68,3 +68,9 @@ pub fn open_new() -> BrowserTab {
   tab.click("New poem")
   tab
 }
+
+pub fn use_text(tab: BrowserTab, text: Str) {
+  tab.click("Edit as text")
+  tab.type("Poem text", text)
+  tab.click("Use this text")
+}

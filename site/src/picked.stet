@@ -6,8 +6,8 @@ import ./words { Kind, Word }
 pub view PickedWord() {
   word = desk.draft.word_at(desk.cursor) else return
 
-  <div class="picked" key={desk.cursor}>
-    <span>"“{word.text}” is"</span>
+  <div class="picked" tabindex="-1" key={desk.cursor}>
+    <span>"“{word.text}” is{if word.origin is some(:guessed) { " guessed to be" } else { "" }}"</span>
     <select
       aria-label="Kind of word"
       value={kinds.hint(word.kind.tag)}
@@ -26,6 +26,9 @@ pub view PickedWord() {
         <option value="a">"a {word.text}"</option>
         <option value="an">"an {word.text}"</option>
       </select>
+    }
+    if word.origin is some(:guessed) {
+      <button on.click={desk.give_kind(word.kind)}>"That's right"</button>
     }
   </div>
 }

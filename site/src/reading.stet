@@ -14,7 +14,7 @@ pub fn first_reading(text: Letters) -> Word {
   claim result.origin == if lexicon.look_up(text).is_empty() { some(:guessed) } else { none }
 
   if lexicon.look_up(text).first() is some(meaning) {
-    return Word { text, kind: meaning.kind, is_as_written: true }
+    return Word { text, kind: meaning.kind, origin: none, is_as_written: true }
   }
 
   Word {

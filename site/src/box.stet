@@ -1,0 +1,94 @@
+// The box for writing the whole poem as text.
+import widgets/dialog
+import ./desk
+import ./digits { Source, max_words }
+import ./manuscript { Place }
+import ./verse
+
+pub view TextBox(on.close) {
+  var seen = desk.leaf
+  var text = verse.text(desk.draft)
+  live source = @seen.poem.source
+  live found = manuscript.read(@text)
+  live problem = @found.problem(@source)
+
+  // The digits keep up with the writer in a poem that's longer than the box.
+  action retype(typed: Text) {
+    restart if running
+
+    before = copy @found.places
+    @text = typed
+    var at = 0
+    while at < min(@found.places.size - 1, max_words)
+        and before.get(at)?.text == @found.places[at].text {
+      at += 1
+    }
+
+    await next_draw()
+    Window.scroll_into_view("tallied-{at}")
+  }
+
+  fn use_text() {
+    desk.use_text(@seen, @text)
+    on.close()
+  }
+
+  // Unlike a plain dialog, this doesn't lose the text to a click outside it.
+  <dialog.AlertDialog class="box" aria-label="Your poem as text" on.close={on.close()}>
+    <form on.submit={use_text()}>
+      <h2>"Edit as text"</h2>
+      <p class="muted">
+        "Type or paste your poem. A word may have one mark after it, and _ leaves a gap."
+      </p>
+      <div class="sides">
+        <textarea
+          aria-label="Poem text"
+          aria-describedby="box-remark"
+          aria-invalid={@problem is not none}
+          autocapitalize="none"
+          autocorrect="off"
+          spellcheck="false"
+          autofocus
+          value={@text}
+          on.input={retype(value)}
+        ></textarea>
+        <div class="tally" role="group" aria-label="Each word with its digit" tabindex="0">
+          if not @found.strays.is_empty() { <b class="stray">{@found.strays}</b> }
+          for at, place in @found.places[..min(@found.places.size, max_words + 1)] key at {
+            <Tallied place={place} at={at} source={@source}/>
+          }
+          if @found.places.size > max_words + 1 {
+            <b class="stray">"and {(@found.places.size - max_words - 1).with_commas()} more"</b>
+          }
+        </div>
+      </div>
+      <p id="box-remark" role="status" class.problem={@problem is not none}>
+        {@problem else next_need(@source, @found.places.size)}
+      </p>
+      <footer>
+        <button type="button" on.click={on.close()}>"Cancel"</button>
+        <button class="primary" disabled={@problem is not none}>"Use this text"</button>
+      </footer>
+    </form>
+  </dialog.AlertDialog>
+}
+
+fn next_need(source: Source, at: Int) -> Text {
+  if at == max_words { return "That's the last digit that fits on the sheet." }
+  "Word {at + 1} would have {source.letters(at).with_noun("letter", "letters")}."
+}
+
+view Tallied(place: Place, at: Size, source: Source) {
+  spelling = if place.text.is_empty() { "_" } else { place.text }
+
+  <span id="tallied-{at}" class="tallied" class.misfit={not place.fits(source, at)}>
+    <small>
+      if at < max_words { "{source.digit(at)}" } else { "–" }
+    </small>
+    <span>"{spelling}{place.mark?.text else ""}"</span>
+  </span>
+  if not place.strays.is_empty() { <b class="stray">{place.strays}</b> }
+  if place.spacing is not :space {
+    <span class="break" class.stanza={place.spacing is :stanza}></span>
+  }
+}
