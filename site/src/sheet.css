@@ -5,6 +5,7 @@
 
 .verse { margin: 0.6rem 1rem; color: var(--ink); font-size: 1.15rem; font-style: italic; line-height: 1.35 }
 .verse p { margin: 0.2em 0; text-wrap: balance }
+.verse .new-stanza { margin-top: 1.1em }
 .colophon { margin: 1rem 0 0; color: #7a6648; font-size: 0.9rem; letter-spacing: 0.03em }
 
 .take-away { display: flex; gap: 0.5rem }
@@ -21,6 +22,8 @@
     box-shadow: 0 10px 28px #0008;
     scrollbar-color: #0003 transparent;
   }
+
+  .slash { display: none }
 }
 
 @media print {
@@ -31,8 +34,11 @@
   .paper { display: flex; flex-direction: column; height: 100vh }
   .paper :global(svg) { max-width: 170mm; min-height: 0; margin-block: 0 }
 
-  /* A long poem runs on as a paragraph, to stay on the sheet with its spiral. */
-  .long { font-size: 8.5pt; line-height: 1.25 }
-  .long p { display: inline }
-  .long p::after { content: " " }
+  .long { font-size: 11pt; line-height: 1.2 }
+  .long p { margin: 0 }
+  .long .new-stanza { margin-top: 0.7em }
+  .dense { margin-inline: 0.2rem; font-size: 8.5pt }
+
+  /* The longest poems run on as a paragraph, to stay on the sheet with their spiral. */
+  .run-on p { display: inline }
 }

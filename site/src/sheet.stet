@@ -9,13 +9,25 @@ import ./verse
 live lines = verse.lines(desk.draft)
 live word_count = desk.draft.word_count()
 
+// Only a poem that's longer than a sonnet may give up its lines to stay on one sheet.
+live runs_on = @lines.count(line => not line.is_empty()) > 14 or @word_count > 100
+
 pub view Sheet() {
   <section class="result" aria-label="The printable spiral">
     <figure class="paper" tabindex="0">
       <Spiral poem={desk.draft}/>
       <figcaption>
-        <div class="verse" class.long={@lines.size > 6 or desk.draft.slots.size > 50}>
-          for i, line in @lines key i { <p>{line}</p> }
+        <div
+          class="verse"
+          class.long={@lines.size > 6 or desk.draft.slots.size > 50}
+          class.dense={@runs_on or desk.draft.slots.size > 100}
+          class.run-on={@runs_on}
+        >
+          for i, line in @lines key i {
+            if line.is_empty() { continue }
+            if i > 0 and @runs_on { <span class="slash">" / "</span> }
+            <p class.new-stanza={i > 0 and @lines[i - 1].is_empty()}>{line}</p>
+          }
         </div>
         <p class="colophon">{verse.colophon(desk.draft)}</p>
       </figcaption>

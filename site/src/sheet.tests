@@ -2,8 +2,9 @@ import test_tabs { BrowserTab, css }
 import ./digits { Birthdays, Source }
 import ./helpers { poem_of_letters }
 import ./marks { Mark }
-import ./page_helpers { open_muted, open_on, select }
+import ./page_helpers { copied, open_muted, open_new, open_on, select, use_text }
 import ./poem { Poem }
+import ./rewriting { rewritten }
 
 with test_tabs
 
@@ -115,8 +116,10 @@ test "every letter fits on an arc of every length, with a mark or without" {
 const letter_paper = (739, 979)
 const a4_paper = (718, 1047)
 
-fn expect_one_sheet(poem: Poem, paper: (Int, Int)) {
-  tab = open_on(poem)
+fn expect_one_sheet(poem: Poem, paper: (Int, Int)) { expect_printed(open_on(poem), paper) }
+
+// The spiral has more than `share` of the paper's height.
+fn expect_printed(tab: BrowserTab, paper: (Int, Int), share: F64 = 0.5) {
   tab.resize(paper.0, paper.1)
   tab.set_printing(true)
   (spiral, verse) = (tab.bounding_box(css("#spiral")), tab.bounding_box(css(".verse")))
@@ -124,7 +127,7 @@ fn expect_one_sheet(poem: Poem, paper: (Int, Int)) {
   expect colophon.y + colophon.height <= F64(paper.1)
 
   // The spiral isn't squeezed away or written over to make room.
-  expect spiral.height > F64(paper.1) / 2.0 and spiral.y + spiral.height <= verse.y
+  expect spiral.height > F64(paper.1) * share and spiral.y + spiral.height <= verse.y
 }
 
 test "a full poem on a birthday with many zeros is printed on one sheet" {
@@ -146,4 +149,72 @@ test "a poem of any shape is printed on one sheet" {
   }
 
   expect_one_sheet(poem, each(letter_paper, a4_paper))
+}
+
+// How far the top of each line is below that of the one before.
+fn line_steps(tab: BrowserTab) -> List<F64> {
+  rows = tab.bounding_boxes(css(".verse p"))
+  List.filled_by(rows.size - 1, i => rows[i + 1].y - rows[i].y)
+}
+
+test "the verse shows the writer's lines and stanzas, and the picture their marks and capitals" {
+  set_time_limit(120s)
+  tab = open_new()
+  use_text(tab, "now I\nSING: a\n\nComet?")
+  expect tab.texts(css(".verse p")) == ["now I", "SING: a", "Comet?"]
+  tab.click("Save SVG")
+  expect [">now<", ">SING:<", ">Comet?<"].all(word => tab.downloads()[0].text().contains(word))
+  tab.set_printing(each(false, true))
+  expect line_steps(tab)[1] > line_steps(tab)[0] + 8.0
+}
+
+const all_zeros = Source.birthdays(Birthdays { dates: ["2000-01-01"], digits: [0] })
+
+// The words are shared out evenly among the lines.
+fn text_of(word: Str, words: Int, rows: Int, line_end: Str) -> Text {
+  List
+    .filled_by(rows, line => "{word} ".repeat(words * (line + 1) / rows - words * line / rows))
+    .join(line_end)
+}
+
+test "up to 14 lines and 100 words, a poem is printed line for line, and then it runs on" {
+  set_time_limit(120s)
+  (words, rows, line_end) =
+    each((31, 7, "\n"), (100, 14, "\n"), (100, 14, "\n\n"), (101, 14, "\n"), (30, 15, "\n\n"))
+  tab = open_on(rewritten(Poem(all_zeros), text_of("watermelon,", words, rows, line_end)))
+  expect not tab.screen().contains(" / ")
+  expect_printed(tab, letter_paper)
+  if words <= 100 and rows <= 14 {
+    expect line_steps(tab).size == rows - 1 and line_steps(tab).all(step => step > 15.0)
+    expect tab.bounding_boxes(css(".verse p")).all(line => line.height < 20.0)
+  } else {
+    expect tab.texts(css(".verse"))[0].split_text(" / ").list().size == rows
+  }
+}
+
+test "even the widest poems from the box are printed on one sheet" {
+  set_time_limit(120s)
+  widest = "WWWWWWWWWW?"
+  text = each(
+    text_of(widest, 50, 6, "\n"),
+    text_of(widest, 100, 14, "\n\n"),
+    text_of("_? _? {widest}", 100, 14, "\n\n"),
+    text_of(widest, 314, 314, "\n\n"),
+  )
+  poem = rewritten(Poem(all_zeros), text)
+  expect poem.word_count() >= 50
+  expect_printed(open_on(poem), letter_paper, share: 0.1)
+}
+
+test "314 words with a comma and a line each go in from the box and print, and 315 don't" {
+  set_time_limit(120s)
+  text = List.filled_by(314, at => "n".repeat(Source.pi.letters(at)) + ",").join("\n")
+  tab = open_new()
+  tab.click("Edit as text")
+  tab.paste("Poem text", "{text}\na")
+  expect tab.is_disabled("Use this text") and tab.texts(css(".misfit span")) == ["a"]
+  tab.press("backspace")
+  tab.click("Use this text")
+  expect copied(tab) == text and tab.count(css("#spiral [href]")) == 314
+  expect_printed(tab, letter_paper)
 }
