@@ -39,7 +39,9 @@ view Place(at: Int) {
       <Socket at={at} letters={@letters}/>
     }
     if desk.draft.word_at(at)?.origin is some(:guessed) {
-      <span class="guessed" role="img" aria-label="Its kind is guessed"><Icon name={icons.circle_question_mark}/></span>
+      <span class="guessed" role="img" aria-label="Its kind is guessed">
+        <Icon name={icons.circle_question_mark}/>
+      </span>
     }
     if @is_stuck {
       <span class="barrier" role="img" aria-label="Dead end"><Icon name={icons.x}/></span>

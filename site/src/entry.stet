@@ -76,7 +76,9 @@ pub fn better_meaning(poem: Poem, at: Int) -> Word? {
   // The list's meanings would undo the kind or the article that the writer chose.
   if kinds.is_given(word) or not word.has_guessed_article() { return none }
   if verdict.judge(poem, at) is not :stuck(_) { return none }
-  lexicon.look_up(word.text).map(meaning => Word { ..word, kind: meaning.kind }).first_where(other => not verdict.is_dead_end(copy poem, at, other))
+  lexicon.look_up(word.text)
+    .map(meaning => Word { ..word, kind: meaning.kind })
+    .first_where(other => not verdict.is_dead_end(copy poem, at, other))
 }
 
 const separators = ascii_set(" ,;:.!?")

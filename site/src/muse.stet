@@ -69,7 +69,11 @@ table fondness(part: Part) -> F64 {
 }
 
 fn freshness(poem: Poem, word: Word) -> F64 {
-  if poem.slots.any(slot => slot.word is some(used) and used.kind == word.kind and used.text.equals_no_case_ascii(word.text)) {
+  if poem.slots.any(
+    slot => slot.word is some(used)
+      and used.kind == word.kind
+      and used.text.equals_no_case_ascii(word.text)
+  ) {
     0.05
   } else if word.kind.tag is :name {
     0.3

@@ -7,7 +7,9 @@ pub view PickedWord() {
   word = desk.draft.word_at(desk.cursor) else return
 
   <div class="picked" tabindex="-1" key={desk.cursor}>
-    <span>"“{word.text}” is{if word.origin is some(:guessed) { " guessed to be" } else { "" }}"</span>
+    <span>
+      "“{word.text}” is{if word.origin is some(:guessed) { " guessed to be" } else { "" }}"
+    </span>
     <select
       aria-label="Kind of word"
       value={kinds.hint(word.kind.tag)}

@@ -8,8 +8,12 @@ import ./words { Word }
 
 // A slot with no word is a gap. `has_stop` says that a sentence ends here, with a full stop unless
 // there's another mark. Only a place that has come through the box has a spacing.
-pub data Slot { word: Word? = none, has_stop: Bool = false, mark: Mark? = none, spacing: Spacing? = none }
-  where mark is none or mark?.ends_sentence == has_stop
+pub data Slot {
+  word: Word? = none,
+  has_stop: Bool = false,
+  mark: Mark? = none,
+  spacing: Spacing? = none,
+} where mark is none or mark?.ends_sentence == has_stop
 
 pub type Poem { pub readonly source: Source, pub readonly slots: List<Slot> }
   claim @slots.size <= max_words
@@ -69,7 +73,9 @@ pub fn Poem.place(edit self, at: Int, word: Word) -> Bool {
     == (0 <= at <= old @slots.size and at < max_words and word.text.size == @source.letters(at))
   claim if result { @word_at(at) == word } else { identical(self, old self) }
   claim keeps_other_words(old self, self, at)
-  claim keeps_stops(old self, self) and keeps_marks(old self, self) and keeps_spacing(old self, self)
+  claim keeps_stops(old self, self)
+    and keeps_marks(old self, self)
+    and keeps_spacing(old self, self)
   claim if result { @slots.size == max(old @slots.size, at + 1) }
 
   if not (0 <= at <= @slots.size and at < max_words) { return false }

@@ -21,7 +21,7 @@ pub spec fn is_whole(poem: Poem, at: Int) -> Bool {
     and any words: List<Word> { is_written(poem, at, words) and is_sentence(words) }
 }
 
-spec fn is_written(poem: Poem, at: Int, words: [Word]) -> Bool {
+pub spec fn is_written(poem: Poem, at: Int, words: [Word]) -> Bool {
   require 0 <= at <= poem.slots.size
 
   start = poem.sentence_start(at)
