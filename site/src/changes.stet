@@ -28,7 +28,9 @@ pub fn apply(poem: Poem, at: Int, change: Change) -> Poem {
 
   // The box replaces the whole poem, and has shown each word with its digit.
   claim change is :rewrite(_) or shifts_no_word(poem, result, at)
-  claim if change is :rewrite(text) { result == rewriting.rewritten(poem, text) }
+  claim if change is :rewrite(text) and rewriting.rewritten(poem, text) returns same {
+    result == same
+  }
 
   // Apart from that, only a surprise puts words where it wasn't aimed.
   claim change is :surprise(_) | :rewrite(_) or every other: Int {
@@ -76,7 +78,8 @@ pub fn apply(poem: Poem, at: Int, change: Change) -> Poem {
   claim if change is :surprise(_) {
     only_adds_words(poem, result) and every other: Int {
       other == result.sentence_limit(poem.sentence_start(at)) - 1
-        or result.has_stop(other) == poem.has_stop(other)
+        or (result.has_stop(other) == poem.has_stop(other)
+          and result.mark(other) == poem.mark(other))
     }
   }
 
@@ -98,6 +101,10 @@ pub fn apply(poem: Poem, at: Int, change: Change) -> Poem {
       result.mark(other) == poem.mark(other) or (other == at and change is not :lift)
     }
   }
+
+  // So does a line break, while there's a word after it.
+  claim change is :rewrite(_)
+    or every other in 0..result.slots.size - 1 { result.spacing(other) == poem.spacing(other) }
 
   claim if change is :punctuate(mark) and 0 <= at < poem.slots.size { result.mark(at) == mark }
   claim if change is :toggle_stop and 0 <= at < poem.slots.size {

@@ -1,12 +1,16 @@
 // The kinds that a word of the poem could be, and what the page calls them.
 import ./entry { Use }
 import ./lexicon
-import ./words { Tag, Word }
+import ./words { Kind, Tag, Word }
 
 // Earlier releases saved no origin, but only a writer could give a word a kind that isn't listed.
 pub fn is_given(word: Word) -> Bool {
   if word.origin is some(origin) { return origin is :given }
-  not lexicon.look_up(word.text).any(meaning => meaning.kind == word.kind)
+  not is_listed(word.text.lower_ascii(), word.kind)
+}
+
+fn is_listed(text: Str, kind: Kind) -> Bool {
+  lexicon.look_up(text).any(meaning => meaning.kind == kind)
 }
 
 // What a writer can say that this word is: one of its meanings, or anything that an own word can

@@ -3,7 +3,7 @@ import random { Rng }
 import ./advice
 import ./digits { max_words }
 import ./lexicon
-import ./poem { Poem, keeps_stops, only_adds_words, same_sentence }
+import ./poem { Poem, keeps_marks, keeps_spacing, keeps_stops, only_adds_words, same_sentence }
 import ./verdict { can_suggest, has_ending, is_whole }
 import ./words { Part, Word }
 
@@ -21,6 +21,11 @@ pub fn finish_sentence(edit poem: Poem, at: Int, edit rng: Rng) {
     other == poem.sentence_limit(first) - 1 or poem.has_stop(other) == (old poem).has_stop(other)
   }
 
+  claim keeps_spacing(old poem, poem)
+  claim every other: Int {
+    other == poem.sentence_limit(first) - 1 or poem.mark(other) == (old poem).mark(other)
+  }
+
   if verdict.judge(poem, at) is :no_room | :stuck(_) { return }
   (start, limit) = (poem.sentence_start(at), poem.sentence_limit(at))
   spec before = poem
@@ -29,6 +34,7 @@ pub fn finish_sentence(edit poem: Poem, at: Int, edit rng: Rng) {
   // It wanders for a few words, and then takes the shortest way home.
   for next in start..min(poem.slots.size + rng.between(3, 6), limit) {
     invariant only_adds_words(before, poem) and keeps_stops(before, poem)
+    invariant keeps_marks(before, poem) and keeps_spacing(before, poem)
     invariant next <= poem.slots.size and has_ending(poem, start)
 
     if poem.word_at(next) is not none { continue }
@@ -44,9 +50,10 @@ pub fn finish_sentence(edit poem: Poem, at: Int, edit rng: Rng) {
   last = min(limit, poem.slots.size) - 1
 
   // The full stop goes after the last word, so the sentence keeps the words that made it whole.
-  prove start <= last
+  prove start <= last and keeps_marks(before, poem) and keeps_spacing(before, poem)
   if not poem.has_stop(last) { poem.toggle_stop(last) }
   prove poem.has_stop(last) and every other in start..last { not poem.has_stop(other) }
+  prove poem.sentence_limit(start) - 1 == last
 }
 
 // The part of speech is drawn first, or the many nouns would crowd out the few small words.

@@ -117,6 +117,9 @@ pub fn Poem.toggle_stop(edit self, at: Int) {
     other == at or @has_stop(other) == (old self).has_stop(other)
   }
 
+  claim every other: Int { other == at or @mark(other) == (old self).mark(other) }
+  claim keeps_spacing(old self, self)
+
   @set_mark(at, if @has_stop(at) { none } else { :full_stop })
 }
 

@@ -76,7 +76,7 @@ pub spec fn only_rereads(before: Poem, after: Poem) -> Bool {
     and every at: Int { is_reading(before.word_at(at), after.word_at(at)) }
 }
 
-spec fn is_reading(before: Word?, after: Word?) -> Bool {
+pub spec fn is_reading(before: Word?, after: Word?) -> Bool {
   word = before else return after is none
   after is some(read) and read == (Word { ..word, kind: read.kind }) and may_read(word, read.kind)
 }

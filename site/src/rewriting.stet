@@ -1,25 +1,114 @@
 // Turns the text in the box into the poem.
-import ./manuscript { Place }
+import ./kinds
+import ./lexicon
+import ./manuscript { Place, is_usable }
 import ./poem { Poem, Slot }
 import ./reading
 import ./verse
 import ./words { Letters, Word }
 
-// A text that can't be used changes nothing, and nor does the poem's own.
 pub fn rewritten(poem: Poem, text: Str) -> Poem {
+  spec given = manuscript.read(text)
+  claim result.source == poem.source
+
+  // A text that can't be used changes nothing, and nor does the poem's own.
+  claim if text == verse.text(poem) or not is_usable(given, poem.source) { result == poem }
+
+  // Any other has each word, gap, mark and break in the place where the box showed it.
+  claim if is_usable(given, poem.source) and given != manuscript.read(verse.text(poem)) {
+    has_places(result, given.places)
+  }
+
+  claim result == poem or every at: Int {
+    if result.word_at(at) is some(word) { is_settled(poem.word_at(at), word) }
+  }
+
   found = manuscript.read(text)
   if found.problem(poem.source) is not none or found == manuscript.read(verse.text(poem)) {
     return poem
   }
 
-  slots = List.filled_by(found.places.size, at => slot_for(found.places[at], poem.word_at(at)))
-  var fresh = Poem.from_slots(poem.source, slots), start = 0
-  while start < fresh.slots.size {
-    if not has_same_sentence(poem, fresh, start) { reading.read_sentence(edit fresh, start) }
-    start = fresh.sentence_limit(start)
+  unread = laid_out(poem, found.places)
+  read = with_changes_read(poem, unread)
+  prove every at: Int {
+    if read.word_at(at) is some(word) { is_settled(poem.word_at(at), word) }
+  } by {
+    prove reading.is_reading(unread.word_at(at), read.word_at(at))
+    if unread.word_at(at) is some(first) and read.word_at(at) is some(last) {
+      reading_settles(poem.word_at(at), first, last)
+    }
   }
 
-  fresh
+  read
+}
+
+spec fn has_places(poem: Poem, places: [Place]) -> Bool {
+  poem.slots.size == places.size and every at, place in places {
+    poem.mark(at) == place.mark
+      and poem.spacing(at) == place.spacing
+      and if poem.word_at(at) is some(word) {
+        word.text == place.text and word.is_as_written
+      } else {
+        place.text.is_empty()
+      }
+  }
+}
+
+// The poem of these places, before any sentence is read.
+fn laid_out(poem: Poem, places: [Place]) -> Poem {
+  proved require every at, place in places { place.fits(poem.source, at) }
+  claim result.source == poem.source and has_places(result, places)
+  claim every at: Int {
+    if result.word_at(at) is some(word) { is_carried_over(poem.word_at(at), word) }
+  }
+
+  Poem.from_slots(
+    poem.source,
+    List.filled_by(places.size, at => slot_for(places[at], poem.word_at(at))),
+  )
+}
+
+spec fn is_carried_over(before: Word?, word: Word) -> Bool {
+  if before is some(was) and stays(was, word.text) {
+    word.kind == was.kind
+      and word.origin == was.origin
+      and kinds.is_given(word) == kinds.is_given(was)
+  } else {
+    word.origin == if lexicon.look_up(word.text).is_empty() { some(:guessed) } else { none }
+  }
+}
+
+// What the writer has said of a word is kept while that word stays in its place, and a new word is
+// marked as guessed exactly when it isn't listed.
+spec fn is_settled(before: Word?, word: Word) -> Bool {
+  if before is some(was) and stays(was, word.text) {
+    word.origin == was.origin and (word.kind == was.kind or not kinds.is_given(was))
+  } else {
+    word.origin == if lexicon.look_up(word.text).is_empty() { some(:guessed) } else { none }
+  }
+}
+
+proof fn reading_settles(before: Word?, first: Word, last: Word) {
+  claim if is_carried_over(before, first) and reading.is_reading(first, last) {
+    is_settled(before, last)
+  }
+}
+
+// Reads each sentence of `unread` that wasn't in `before`.
+fn with_changes_read(before: Poem, unread: Poem) -> Poem {
+  claim reading.only_rereads(unread, result)
+
+  var read = copy unread, start = 0
+  while start < unread.slots.size {
+    invariant reading.only_rereads(unread, read)
+      and (start == 0 or start >= unread.slots.size or unread.has_stop(start - 1))
+    invariant every at: Int { at < start or read.word_at(at) == unread.word_at(at) }
+
+    if not has_same_sentence(before, unread, start) { reading.read_sentence(edit read, start) }
+    start = read.sentence_limit(start)
+  }
+
+  read
 }
 
 fn slot_for(place: Place, was: Word?) -> Slot {
@@ -31,9 +120,13 @@ fn slot_for(place: Place, was: Word?) -> Slot {
   }
 }
 
-// A word that stays in its place keeps its reading, whatever its capitals.
+// A word stays in its place, and keeps its reading, whatever its capitals.
+fn stays(word: Word, text: Str) -> Bool { word.text.lower_ascii() == text.lower_ascii() }
+
 fn word_for(text: Letters, was: Word?) -> Word {
-  if was is some(word) and word.text.equals_no_case_ascii(text) {
+  claim result.text == text and result.is_as_written and is_carried_over(was, result)
+
+  if was is some(word) and stays(word, text) {
     Word { ..word, text, is_as_written: true }
   } else {
     reading.first_reading(text)

@@ -104,3 +104,22 @@ test "any text comes back as it was written, over any other, and then changes no
   expect rewritten(poem, tidy) == poem and rewritten(poem, typed) == poem
   expect guesses(poem).size == places.count(place => place.0 is :zinc)
 }
+
+test "no new sentence is left with a cross that another reading would spare it" (
+  places: [(Spelling, Ending, Space); 12],
+) {
+  set_time_limit(120s)
+  poem = rewritten(Poem(fours), texts(places).0)
+  for at in 0..poem.slots.size {
+    if poem.sentence_start(at) != at { continue }
+    var again = copy poem
+    reading.read_sentence(edit again, at)
+    expect verdict.judge(again, at) == verdict.judge(poem, at)
+  }
+}
+
+test "the page's own marks, capitals and lines don't stop a poem's own text from changing nothing" {
+  var poem = poem_of("yes I wish. O river hesitated. go")
+  poem.lift(each(1, 2, 4))
+  expect rewritten(poem, each(verse.text(poem), " {verse.text(poem)}\n_")) == poem
+}

@@ -4,7 +4,9 @@ import ./digits { max_words }
 import ./grammar { is_sentence }
 import ./lexicon
 import ./lookahead { can_finish, look_ahead }
-import ./poem { Poem, keeps_other_words, keeps_stops, only_adds_words, same_sentence }
+import ./poem {
+  Poem, keeps_marks, keeps_other_words, keeps_spacing, keeps_stops, only_adds_words, same_sentence,
+}
 import ./words { Word }
 
 // There's no room if no sentence at all fits on the digits that are left.
@@ -120,6 +122,7 @@ pub fn with_ending(take poem: Poem, at: Int, variety: Size) -> Poem {
   require 0 <= at <= poem.slots.size
   claim if has_ending(old poem, at) { is_whole(result, at) } else { identical(result, old poem) }
   claim only_adds_words(old poem, result) and keeps_stops(old poem, result)
+  claim keeps_marks(old poem, result) and keeps_spacing(old poem, result)
   claim never panics
 
   spec before = poem
@@ -127,6 +130,7 @@ pub fn with_ending(take poem: Poem, at: Int, variety: Size) -> Poem {
   :sentence(words) = look_ahead(poem.frame(at), lexicon.shelves, variety) else return poem
   for i, word in words {
     invariant only_adds_words(before, poem) and keeps_stops(before, poem)
+    invariant keeps_marks(before, poem) and keeps_spacing(before, poem)
     invariant poem.slots.size == max(before.slots.size, start + i)
     invariant every done in 0..i { poem.word_at(start + done) == words[done] }
 
