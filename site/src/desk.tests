@@ -22,8 +22,23 @@ const spellings = [
   ["lighthouse", "understand"],
 ]
 
-// A gap has no text.
-data Place { text: Text = "", has_stop: Bool = false }
+const keys = [" ", ".", ",", ";", ":", "!", "?"]
+
+// A gap has no text. The rails show that and `has_stop`, and only the verse shows the rest.
+data Place {
+  text: Text = "",
+  has_stop: Bool = false,
+  mark: Text = "",
+  is_mark_typed: Bool = false,
+  has_break: Bool = false,
+}
+
+fn Place.on_rails(self) -> Place { Place { text: @text, has_stop: @has_stop } }
+
+fn Place.with_mark(self, mark: Str, is_typed: Bool = true) -> Place {
+  is_mark_typed = is_typed and mark is "." | "!" | "?"
+  Place { ..self, mark, has_stop: mark is "." | "!" | "?" | ";", is_mark_typed }
+}
 
 data Model {
   digits: Text,
@@ -58,9 +73,11 @@ fn Model.put(edit self, text: Str) {
   @go_to_next_gap()
 }
 
-fn Model.toggle_stop(edit self, at: Int) {
+fn Model.put_mark(edit self, at: Int, mark: Str) {
+  marked = @places[at].with_mark(mark)
+  if marked == @places[at] { return }
   @remember()
-  @places[at].has_stop = not @places[at].has_stop
+  @places[at] = marked
 }
 
 fn Model.take_out(edit self) {
@@ -68,7 +85,51 @@ fn Model.take_out(edit self) {
   @remember()
   @places[at].text = ""
   while @places.last()?.text == "" { _ = @places.pop() }
+  if not @places.is_empty() { @places[@places.size - 1].has_break = false }
   @cursor = min(at, @places.size)
+}
+
+// Each word has the writer's mark and break after it. The page may write a full stop as "!".
+fn Model.expect_verse(self, tab: BrowserTab) {
+  var at = 0
+  for line in tab.texts(css(".verse p")) {
+    shown = line.words().list()
+    for i, word in shown {
+      place = @places[at]
+      mark = word[@letters(at)..]
+      is_full_stop = place.mark == "." and place.is_mark_typed
+      expect mark == place.mark
+        or (place.mark == "" and mark == ",")
+        or (is_full_stop and mark == "!")
+      at += 1
+      if i < shown.size - 1 {
+        expect not place.has_break
+      } else {
+        expect place.has_break or place.is_mark_typed or at == @places.size
+      }
+    }
+  }
+
+  expect at == @places.size
+}
+
+// Writes the poem out in the box with one word changed, and another mark and break after it.
+fn edit_as_text(tab: BrowserTab, edit model: Model, choice: Int) {
+  at = choice % (model.places.size + 1)
+  fresh = spellings[model.letters(at) - 1].filter(text => text != model.text_at(at))[0]
+  model.remember()
+  if at == model.places.size { model.places.push(Place {}) }
+  has_break = choice % 2 == 0 and at < model.places.size - 1
+  model.places[at] = Place { text: fresh, mark: keys[choice % keys.size].trim(), has_break }
+  model.cursor = model.places.size
+  var text = ""
+  for edit place in model.places {
+    place = place.with_mark(copy place.mark, is_typed: false)
+    text.add(if place.text == "" { "_" } else { place.text })
+    text.add(place.mark + if place.has_break { "\n" } else { " " })
+  }
+
+  page_helpers.use_text(tab, text)
 }
 
 // What's on the rails, including an ending that's foreseen. Each word has to be under its digit.
@@ -123,7 +184,8 @@ fn take_suggestion(tab: BrowserTab, edit model: Model, choice: Int) {
 }
 
 type Step =
-  | type_word(is_second: Bool, has_stop: Bool)
+  | type_word(is_second: Bool, key: Int)
+  | edit_as_text(Int)
   | type_misfit
   | take_suggestion(Int)
   | select(Int)
@@ -136,14 +198,15 @@ type Step =
 
 fn take_step(tab: BrowserTab, edit model: Model, step: Step) {
   match step {
-    :type_word(is_second, has_stop) => {
+    :type_word(is_second, key) => {
       at = model.cursor
       fresh = spellings[model.letters(at) - 1].filter(text => text != model.text_at(at))
       text = fresh[if is_second { fresh.size - 1 } else { 0 }]
-      tab.type(field, text + if has_stop { "." } else { " " })
+      tab.type(field, text + keys[key])
       model.put(text)
-      if has_stop and not model.places[at].has_stop { model.toggle_stop(at) }
+      if key > 0 { model.put_mark(at, keys[key]) }
     }
+    :edit_as_text(choice) => edit_as_text(tab, edit model, choice)
 
     // The word after it would fit, but mustn't slip into its place.
     :type_misfit => {
@@ -163,14 +226,22 @@ fn take_step(tab: BrowserTab, edit model: Model, step: Step) {
     }
     :full_stop => if not model.places.is_empty() {
       tab.click(css(".full-stop"))
-      model.toggle_stop(model.selected())
+      at = model.selected()
+      model.put_mark(at, if model.places[at].has_stop { "" } else { "." })
     }
     :surprise => if not tab.is_disabled("Surprise me") {
       tab.click("Surprise me")
       finished = model.read_rails(tab)
       model.expect_finished(finished)
       model.remember()
-      model.places = finished
+      model.places.grow_by(finished.size - model.places.size, Place {})
+      for at, shown in finished {
+        model.places[at].text = shown.text
+        if shown.has_stop != model.places[at].has_stop {
+          model.places[at] = model.places[at].with_mark(".")
+        }
+      }
+
       model.go_to_next_gap()
     }
     :undo => if model.earlier.pop() is some(places) {
@@ -191,8 +262,11 @@ fn take_step(tab: BrowserTab, edit model: Model, step: Step) {
 }
 
 fn random_step(edit rng: Rng) -> Step {
-  match rng.below(20) {
-    0..=3 => :type_word(is_second: rng.below(2) == 0, has_stop: rng.below(3) == 0)
+  match rng.below(22) {
+    0..=3 => :type_word(
+      is_second: rng.below(2) == 0,
+      key: if rng.below(2) == 0 { 0 } else { rng.below(keys.size) },
+    )
     4 => :type_misfit
     5..=7 => :take_suggestion(rng.below(100))
     8..=11 => :select(rng.below(100))
@@ -201,6 +275,7 @@ fn random_step(edit rng: Rng) -> Step {
     15 => :surprise
     16 | 17 => :undo
     18 => :redo
+    19 | 20 => :edit_as_text(rng.below(100))
     else => if rng.below(2) == 0 { :reload } else { :redo }
   }
 }
@@ -226,9 +301,10 @@ test "the page agrees with a plain row of words" {
 
   // This gives the steps some words to disturb.
   take_step(tab, edit model, :surprise)
-  for _ in 0..50 {
+  for _ in 0..55 {
     take_step(tab, edit model, random_step(edit rng))
-    expect model.read_rails(tab) == model.places
+    expect model.read_rails(tab) == model.places.map(place => place.on_rails())
+    model.expect_verse(tab)
     expect tab.attribute(css(".current"), "id") == "place-{model.cursor}"
     expect tab.is_disabled("Undo") == model.earlier.is_empty()
     expect tab.is_disabled("Redo") == model.later.is_empty()
