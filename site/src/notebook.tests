@@ -1,5 +1,6 @@
 import ./helpers { birthday, poem_of }
 import ./page_helpers { notebook_text }
+import ./verse
 
 test "a new poem doesn't write over one that was saved ahead of the counter" {
   var notebook = Notebook()
@@ -33,4 +34,20 @@ test "a word of place that was saved with the tag of a word of time is read as a
   text = notebook_text(poem)
   expect text.contains(`"location"`)
   expect read_saved(text.replace(`"location"`, `"setting"`)).leaves == [Leaf { id: 0, poem }]
+}
+
+test "a poem that was saved before there were marks reads as it did, and is saved as it was" {
+  slots: List<Text> = [
+    `{"word":{"text":"yes","kind":{"tag":"interjection","takes_an":false}},"has_stop":false}`,
+    `{"word":{"text":"I","kind":{"tag":{"subject":"i"},"takes_an":false}},"has_stop":false}`,
+    `{"word":{"text":"sing","kind":{"tag":{"verb":["plain","maybe_object"]},"takes_an":false}},"has_stop":true}`,
+    `{"has_stop":false}`,
+    `{"word":{"text":"zebra","kind":{"tag":"noun","takes_an":false}},"has_stop":false}`,
+  ]
+  text = `{"leaves":[{"id":0,"poem":{"source":"pi","slots":[SLOTS]}}],"last_used":0,"next_id":1,"unread":[]}`.replace(
+    "SLOTS",
+    slots.join(","),
+  )
+  expect verse.text(read_saved(text).open_at(0).poem) == "Yes, I sing!\n_ zebra"
+  expect json.encode(read_saved(text)) == text
 }
