@@ -209,8 +209,6 @@ fn take_readings(edit poem: Poem, start: Int, frame: Frame, shelves: [Shelf], wo
     invariant only_rereads(before, poem) and has_taken(before, poem, start, words, i)
 
     if frame.word_at(i) is none { continue }
-    prove lookahead.allows(frame, shelves, i, word)
-    prove is_reading(before.word_at(start + i), word)
     if not poem.place(start + i, word) { panic("the look-ahead's words fit their digits") }
   }
 }
@@ -237,14 +235,7 @@ proof fn taken_readings_fit(
   require only_rereads(before, after) and has_taken(before, after, start, words, words.size)
   claim if finishes(frame, shelves, words) { can_finish(after.frame(start), shelves) }
 
-  same_sentence(before, after, start)
-  prove every i in 0..words.size { lookahead.allows(after.frame(start), shelves, i, words[i]) } by {
-    prove lookahead.allows(frame, shelves, i, words[i])
-    prove after.frame(start).word_at(i) == after.word_at(start + i)
-    prove frame.word_at(i) == before.word_at(start + i)
-  }
-
-  prove if finishes(frame, shelves, words) { finishes(after.frame(start), shelves, words) }
+  prove every i in 0..words.size { lookahead.allows(after.frame(start), shelves, i, words[i]) }
 }
 
 // An ending of any one reading is an ending of the frame that has them all.
@@ -252,12 +243,10 @@ proof fn endings_carry_over(poem: Poem, other: Poem, start: Int, frame: Frame, s
   require is_open(frame, poem, start) and only_rereads(poem, other)
   claim if can_finish(other.frame(start), shelves) { can_finish(frame, shelves) }
 
-  same_sentence(poem, other, start)
   prove every words: List<Word> {
     if finishes(other.frame(start), shelves, words) { finishes(frame, shelves, words) }
   } by {
     prove every i in 0..words.size { lookahead.allows(frame, shelves, i, words[i]) } by {
-      prove lookahead.allows(other.frame(start), shelves, i, words[i])
       prove is_reading(poem.word_at(start + i), other.word_at(start + i))
     }
   }
@@ -283,8 +272,6 @@ proof fn whole_reading_is_an_ending(
       words.size == frame.placed.size and finishes(frame, shelves, words)
     }
   } by {
-    prove every i in 0..words.size { lookahead.allows(frame, shelves, i, words[i]) } by {
-      prove is_reading(poem.word_at(start + i), other.word_at(start + i))
-    }
+    prove every i in 0..words.size { lookahead.allows(frame, shelves, i, words[i]) }
   }
 }

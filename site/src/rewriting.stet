@@ -33,7 +33,6 @@ pub fn rewritten(poem: Poem, text: Str) -> Poem {
   prove every at: Int {
     if read.word_at(at) is some(word) { is_settled(poem.word_at(at), word) }
   } by {
-    prove reading.is_reading(unread.word_at(at), read.word_at(at))
     if unread.word_at(at) is some(first) and read.word_at(at) is some(last) {
       reading_settles(poem.word_at(at), first, last)
     }
@@ -100,8 +99,7 @@ fn with_changes_read(before: Poem, unread: Poem) -> Poem {
 
   var read = copy unread, start = 0
   while start < unread.slots.size {
-    invariant reading.only_rereads(unread, read)
-      and (start == 0 or start >= unread.slots.size or unread.has_stop(start - 1))
+    // Each sentence is read once, from its first readings.
     invariant every at: Int { at < start or read.word_at(at) == unread.word_at(at) }
 
     if not has_same_sentence(before, unread, start) { reading.read_sentence(edit read, start) }

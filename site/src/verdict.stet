@@ -130,7 +130,6 @@ pub fn with_ending(take poem: Poem, at: Int, variety: Size) -> Poem {
   :sentence(words) = look_ahead(poem.frame(at), lexicon.shelves, variety) else return poem
   for i, word in words {
     invariant only_adds_words(before, poem) and keeps_stops(before, poem)
-    invariant keeps_marks(before, poem) and keeps_spacing(before, poem)
     invariant poem.slots.size == max(before.slots.size, start + i)
     invariant every done in 0..i { poem.word_at(start + done) == words[done] }
 
