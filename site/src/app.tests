@@ -42,6 +42,17 @@ test "on a phone the page fits, and the buttons stay where they are" {
   expect not tab.overflows_horizontally(css("html"))
 }
 
+test "Redo is beside Undo at any width, and at 390 pixels they don't have a row to themselves" {
+  set_time_limit(120s)
+  tab = open_muted()
+  for width in [320, 360, 375, 390, 412, 600, 1000, 1280] {
+    tab.resize(width, 800)
+    (undo, redo) = (tab.bounding_box("Undo"), tab.bounding_box("Redo"))
+    expect redo.y == undo.y and 0.0 <= redo.x - undo.x - undo.width < 8.0
+    if width == 390 { expect undo.y == tab.bounding_box("Edit as text").y }
+  }
+}
+
 test "random use never breaks the page" {
   set_time_limit(120s)
   open_muted().run_random_steps(60)

@@ -30,24 +30,26 @@ pub view Controls() {
       <Icon name={icons.sparkles}/>"Surprise me"
     </button>
     <button on.click={@is_box_open = true}>"Edit as text"</button>
-    <button
-      class="ghost icon"
-      aria-label="Undo"
-      data-tip="Undo"
-      disabled={not desk.history.can_undo()}
-      on.click={desk.step_back()}
-    >
-      <Icon name={icons.undo_2}/>
-    </button>
-    <button
-      class="ghost icon"
-      aria-label="Redo"
-      data-tip="Redo"
-      disabled={not desk.history.can_redo()}
-      on.click={desk.step_forward()}
-    >
-      <Icon name={icons.redo_2}/>
-    </button>
+    <div class="history">
+      <button
+        class="ghost icon"
+        aria-label="Undo"
+        data-tip="Undo"
+        disabled={not desk.history.can_undo()}
+        on.click={desk.step_back()}
+      >
+        <Icon name={icons.undo_2}/>
+      </button>
+      <button
+        class="ghost icon"
+        aria-label="Redo"
+        data-tip="Redo"
+        disabled={not desk.history.can_redo()}
+        on.click={desk.step_forward()}
+      >
+        <Icon name={icons.redo_2}/>
+      </button>
+    </div>
   </div>
   if @is_box_open { <TextBox on.close={@is_box_open = false}/> }
 }
