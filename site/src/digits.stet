@@ -37,6 +37,15 @@ pub fn DateOrder.write(self, date: Date) -> Text {
   }
 }
 
+// Each order has its own separator, so a date that's written in another doesn't read.
+fn DateOrder.read(self, text: Str) -> Date? {
+  if self is :year_first { return Date.parse(text) }
+  [first, second, year] =
+    text.split(if self is :day_first { '.' } else { '/' }).list() else return none
+  (day, month) = if self is :day_first { (first, second) } else { (second, first) }
+  Date.of(try year.to_int(), try month.to_int(), try day.to_int())
+}
+
 // `dates` has the birthdays as they're written, and `digits` has one round of their digits.
 pub data Birthdays { dates: List<Text>, digits: List<Digit> } where digits.size > 0
 
@@ -49,6 +58,13 @@ pub fn of_birthdays(birthdays: [Date], order: DateOrder) -> Source? {
   digits = digits_in(dates.join(" "))
   if digits.is_empty() { return none }
   Source.birthdays(Birthdays { dates, digits })
+}
+
+// The dates and the order that these were made from. No release has saved them but as text.
+pub fn Birthdays.as_entered(self) -> (List<Date>, DateOrder) {
+  order = DateOrder.all.first_where(it => @dates.any(text => it.read(text) is not none))
+    else DateOrder.day_first
+  (@dates.filter_map(text => order.read(text)), order)
 }
 
 // Birthdays run out quickly, so they go round again.

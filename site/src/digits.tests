@@ -67,3 +67,24 @@ test "any birthdays give their own digits, all the way to the last word" (
   source = of_birthdays(dates, order) else panic("there's a date")
   for at in 0..max_words { expect source.digit(at) == round[at % round.size] }
 }
+
+fn entered(source: Source) -> (List<Date>, DateOrder) {
+  :birthdays(birthdays) = source else panic("not birthdays")
+  birthdays.as_entered()
+}
+
+test "any birthdays read back as the dates and the order that they were made from" (
+  first: Date,
+  others: List<Date>,
+  order: DateOrder,
+) {
+  dates = [first] + others
+  expect entered(of_birthdays(dates, order) else panic("there's a date")) == (dates, order)
+}
+
+test "so do twins, early years, and dates whose digits are the same" {
+  order = each(DateOrder.all)
+  dates = ["1990-12-01", "1990-02-11", "1990-04-04", "1990-04-04", "0090-01-02", "2000-02-29"]
+  (found, found_order) = entered(born(dates, order))
+  expect found.map(date => "{date}").join(" ") == dates.join(" ") and found_order == order
+}
