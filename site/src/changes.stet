@@ -1,7 +1,7 @@
 // Every change that the page can make to a poem, other than Undo and Redo. They all go through
 // `apply`, so its claims cover one that's added later too.
 import random
-import ./digits { max_words }
+import ./digits { Birthdays, Source, max_words }
 import ./entry
 import ./kinds
 import ./marks { Mark }
@@ -20,20 +20,40 @@ pub type Change =
   | punctuate(Mark)
   | surprise(seed: Int)
   | rewrite(Text)
+  | redate(Birthdays)
 
 // Returns the poem as it is after a change at one of its places.
 pub fn apply(poem: Poem, at: Int, change: Change) -> Poem {
   require change is not :surprise(_) or 0 <= at <= poem.slots.size
-  claim result.source == poem.source
+
+  // Only new dates change the digits, and a poem on pi stays on pi.
+  claim if change is :redate(birthdays) and poem.source is not :pi {
+    result.source == Source.birthdays(birthdays)
+  } else {
+    result.source == poem.source
+  }
+
+  // They take out just the words that don't fit, and the rest stay as they were, in their places.
+  claim if change is :redate(_) {
+    every other: Int {
+      if poem.word_at(other) is some(word) and word.text.size == result.source.letters(other) {
+        result.word_at(other) == word
+      } else {
+        result.word_at(other) is none
+      }
+    }
+  }
+
+  claim if change is :redate(_) and result.source == poem.source { result == poem }
 
   // The box replaces the whole poem, and has shown each word with its digit.
-  claim change is :rewrite(_) or shifts_no_word(poem, result, at)
+  claim change is :rewrite(_) | :redate(_) or shifts_no_word(poem, result, at)
   claim if change is :rewrite(text) and rewriting.rewritten(poem, text) returns same {
     result == same
   }
 
   // Apart from that, only a surprise puts words where it wasn't aimed.
-  claim change is :surprise(_) | :rewrite(_) or every other: Int {
+  claim change is :surprise(_) | :rewrite(_) | :redate(_) or every other: Int {
     other == at or (result.word_at(other) is none) == (poem.word_at(other) is none)
   }
 
@@ -53,7 +73,7 @@ pub fn apply(poem: Poem, at: Int, change: Change) -> Poem {
   claim every other: Int {
     if poem.word_at(other) is some(word)
         and word.kind != Word(word.text, word.kind.tag).kind
-        and change is not :rewrite(_)
+        and change is not :rewrite(_) | :redate(_)
         and (other != at or change is :toggle_stop | :punctuate(_) | :surprise(_)) {
       result.word_at(other) == word
     }
@@ -63,7 +83,7 @@ pub fn apply(poem: Poem, at: Int, change: Change) -> Poem {
   claim every other: Int {
     if poem.word_at(other) is some(word)
         and kinds.is_given(word)
-        and change is not :rewrite(_)
+        and change is not :rewrite(_) | :redate(_)
         and (other != at or change is :toggle_stop | :punctuate(_) | :surprise(_)) {
       result.word_at(other) == word
     }
@@ -96,9 +116,9 @@ pub fn apply(poem: Poem, at: Int, change: Change) -> Poem {
 
   // A mark stays in its place until it's replaced, or there's no word left at it or after it.
   claim if change is :choose(_) | :type_in(_) | :give_kind(_) { keeps_marks(poem, result) }
-  claim if change is :lift | :toggle_stop | :punctuate(_) {
+  claim if change is :lift | :toggle_stop | :punctuate(_) | :redate(_) {
     every other in 0..result.slots.size {
-      result.mark(other) == poem.mark(other) or (other == at and change is not :lift)
+      result.mark(other) == poem.mark(other) or (other == at and change is not :lift | :redate(_))
     }
   }
 
@@ -146,6 +166,9 @@ pub fn apply(poem: Poem, at: Int, change: Change) -> Poem {
       muse.finish_sentence(edit changed, at, edit rng)
     }
     :rewrite(text) => changed = rewriting.rewritten(poem, text)
+    :redate(birthdays) => if poem.source is not :pi {
+      changed = poem.moved_to(:birthdays(birthdays))
+    }
   }
 
   changed

@@ -109,6 +109,23 @@ pub fn Poem.lift(edit self, at: Int) {
   if @is_from_box(@slots.size - 1) { @slots[@slots.size - 1].spacing = :space }
 }
 
+// The places whose words wouldn't fit on other digits.
+pub fn Poem.misfits(self, source: Source) -> List<Int> {
+  var found = List<Int>()
+  for at, slot in @slots {
+    if slot.word is some(word) and word.text.size != source.letters(at) { found.push(at) }
+  }
+
+  found
+}
+
+// The poem on other digits, with the words that don't fit them taken out.
+pub fn Poem.moved_to(self, take source: Source) -> Poem {
+  var kept = copy self
+  for at in @misfits(source) { kept.lift(at) }
+  Poem { source, slots: kept.slots }
+}
+
 pub fn Poem.toggle_stop(edit self, at: Int) {
   claim @source == old @source and @slots.size == old @slots.size
   claim every other: Int { @word_at(other) == (old self).word_at(other) }
