@@ -1,8 +1,8 @@
-// The header's buttons for starting a poem, and for going back to an earlier one.
+// The header's buttons for starting a poem, changing its dates, and going back to an earlier one.
 import browser
 import icons { Icon }
 import widgets/dialog
-import ./birthdays { BirthdayDialog }
+import ./birthdays { BirthdayDialog, ChangeDatesDialog }
 import ./desk
 import ./notebook { Leaf }
 import ./verse
@@ -10,6 +10,7 @@ import ./verse
 pub view Collection() {
   var is_choosing_birthdays = false
   var is_listing = false
+  var redating: Leaf? = none
 
   <button class="ghost" on.click={desk.begin_poem(:pi)}><Icon name={icons.pi}/>"New poem"</button>
   <button class="ghost" on.click={@is_choosing_birthdays = true}>
@@ -18,8 +19,16 @@ pub view Collection() {
   <button class="ghost" on.click={@is_listing = true}>
     <Icon name={icons.book_open}/>"My poems"
   </button>
+  if desk.draft.source is :birthdays(_) {
+    <button class="ghost" on.click={@redating = desk.leaf}>
+      <Icon name={icons.calendar}/>"Change dates"
+    </button>
+  }
   if @is_choosing_birthdays {
     <BirthdayDialog on.close={@is_choosing_birthdays = false}/>
+  }
+  if @redating is some(seen) and seen.poem.source is :birthdays(birthdays) {
+    <ChangeDatesDialog seen={seen} birthdays={birthdays} on.close={@redating = none}/>
   }
   if @is_listing { <PoemList on.close={@is_listing = false}/> }
   <dialog.ConfirmDialog/>

@@ -4,7 +4,7 @@ import extra/undo
 import widgets/toasts
 import ./advice { Advice }
 import ./changes { Change }
-import ./digits { Source, max_words }
+import ./digits { Birthdays, Source, max_words }
 import ./lexicon
 import ./marks { Mark }
 import ./notebook { Leaf, Notebook }
@@ -139,16 +139,30 @@ pub fn toggle_stop() { commit(@selected, :toggle_stop) }
 
 pub fn mark_latest(mark: Mark) { commit(@latest else @selected, :punctuate(mark)) }
 
-// `seen` is the poem that the box was opened on. Another tab may have changed or deleted it since,
-// and the text mustn't be written over what has taken its place.
 pub fn use_text(seen: Leaf, text: Str) {
-  if @leaf != seen {
-    if changes.apply(seen.poem, 0, :rewrite(text)) == seen.poem { return }
-    @leaf = seen
-  }
-
-  commit(0, :rewrite(text))
+  if @leaf != seen and changes.apply(seen.poem, 0, :rewrite(text)) == seen.poem { return }
+  commit_to(seen, :rewrite(text))
   move_to(none)
+}
+
+pub fn use_dates(seen: Leaf, birthdays: Birthdays) {
+  source = Source.birthdays(birthdays)
+  if source == seen.poem.source { return }
+  commit_to(seen, :redate(birthdays))
+  misfits = seen.poem.misfits(source)
+  move_to(misfits.first_where(at => at < @draft.slots.size))
+
+  // Enter sends the form even while its warning is scrolled out of sight.
+  if not misfits.is_empty() {
+    toasts.show("Took out {misfits.size.with_noun("word", "words")} that didn't fit the new dates.")
+  }
+}
+
+// `seen` is the poem that a dialog was opened on. Another tab may have changed or deleted it since,
+// and the change mustn't be written over what has taken its place.
+fn commit_to(seen: Leaf, change: Change) {
+  @leaf = seen
+  commit(0, change)
 }
 
 fn commit(at: Int, change: Change) {
