@@ -40,16 +40,34 @@ fn Place.with_mark(self, mark: Str, is_typed: Bool = true) -> Place {
   Place { ..self, mark, has_stop: mark is "." | "!" | "?" | ";", is_mark_typed }
 }
 
+// What's put in the form, and what the sheet then names. The last two have the same digits.
+const birthdays: List<(Text, Text, Text)> = [
+  ("2004-05-23", "Day first", "23.5.2004"),
+  ("2006-05-23", "Day first", "23.5.2006"),
+  ("2004-05-23", "Year first", "2004-05-23"),
+  ("2004-05-03", "Month first", "5/3/2004"),
+  ("2004-03-05", "Day first", "5.3.2004"),
+]
+
+// What Undo brings back. `name` is what the sheet calls the digits.
+data Version { name: Text, places: List<Place> }
+
 data Model {
-  digits: Text,
+  name: Text,
   places: List<Place>,
   cursor: Int,
-  earlier: List<List<Place>> = [],
-  later: List<List<Place>> = [],
+  earlier: List<Version> = [],
+  later: List<Version> = [],
+}
+
+fn Model.digit(self, at: Int) -> Int {
+  if @name == "π" { return Source.pi.digit(at) }
+  round = @name.bytes.filter(byte => byte.is_digit())
+  Int(round[at % round.size]) - '0'
 }
 
 fn Model.letters(self, at: Int) -> Int {
-  if @digits[at] == '0' { 10 } else { Int(@digits[at]) - '0' }
+  if @digit(at) == 0 { 10 } else { @digit(at) }
 }
 
 fn Model.text_at(self, at: Int) -> Text { @places.get(at)?.text else "" }
@@ -57,8 +75,14 @@ fn Model.text_at(self, at: Int) -> Text { @places.get(at)?.text else "" }
 fn Model.selected(self) -> Int { min(@cursor, @places.size - 1) }
 
 fn Model.remember(edit self) {
-  @earlier.push(@places)
+  @earlier.push(Version { name: @name, places: @places })
   @later.clear()
+}
+
+// Returns the version that it has replaced.
+fn Model.go_to(edit self, version: Version) -> Version {
+  @cursor = version.places.size
+  Version { name: replace(edit @name, version.name), places: replace(edit @places, version.places) }
 }
 
 fn Model.go_to_next_gap(edit self) {
@@ -84,6 +108,26 @@ fn Model.take_out(edit self) {
   at = @selected()
   @remember()
   @places[at].text = ""
+  @close_up(at)
+}
+
+fn Model.change_dates(edit self, name: Str) {
+  if name == @name { return }
+  @remember()
+  @name = name
+  var first_gap = @places.size
+  for at in reverse 0..@places.size {
+    if @text_at(at) != "" and @text_at(at).size != @letters(at) {
+      @places[at].text = ""
+      first_gap = at
+    }
+  }
+
+  @close_up(first_gap)
+}
+
+// Drops the gaps at the end, and puts the cursor at this one if it's left.
+fn Model.close_up(edit self, at: Int) {
   while @places.last()?.text == "" { _ = @places.pop() }
   if not @places.is_empty() { @places[@places.size - 1].has_break = false }
   @cursor = min(at, @places.size)
@@ -136,7 +180,7 @@ fn edit_as_text(tab: BrowserTab, edit model: Model, choice: Int) {
 fn Model.read_rails(self, tab: BrowserTab) -> List<Place> {
   var places = List<Place>()
   for at, shown in tab.texts(css(".place")) {
-    expect shown[0] == @digits[at]
+    expect Int(shown[0]) - '0' == @digit(at)
     text = shown[1..].replace(" ", "").replace(".", "").lower_ascii()
     expect text == "" or text.size == @letters(at)
     places.push(Place { text, has_stop: shown.ends_with(".") })
@@ -186,6 +230,7 @@ fn take_suggestion(tab: BrowserTab, edit model: Model, choice: Int) {
 type Step =
   | type_word(is_second: Bool, key: Int)
   | edit_as_text(Int)
+  | change_dates(Int)
   | type_misfit
   | take_suggestion(Int)
   | select(Int)
@@ -207,6 +252,14 @@ fn take_step(tab: BrowserTab, edit model: Model, step: Step) {
       if key > 0 { model.put_mark(at, keys[key]) }
     }
     :edit_as_text(choice) => edit_as_text(tab, edit model, choice)
+    :change_dates(choice) => {
+      (date, order, name) = birthdays[choice]
+      tab.click("Change dates")
+      tab.type("Birthday 1", date)
+      tab.type("How you write dates", order)
+      tab.click("Use these dates")
+      model.change_dates(name)
+    }
 
     // The word after it would fit, but mustn't slip into its place.
     :type_misfit => {
@@ -244,19 +297,19 @@ fn take_step(tab: BrowserTab, edit model: Model, step: Step) {
 
       model.go_to_next_gap()
     }
-    :undo => if model.earlier.pop() is some(places) {
+    :undo => if model.earlier.pop() is some(version) {
       tab.click("Undo")
-      model.later.push(replace(edit model.places, places))
-      model.cursor = model.places.size
+      left = model.go_to(version)
+      model.later.push(left)
     }
-    :redo => if model.later.pop() is some(places) {
+    :redo => if model.later.pop() is some(version) {
       tab.click("Redo")
-      model.earlier.push(replace(edit model.places, places))
-      model.cursor = model.places.size
+      left = model.go_to(version)
+      model.earlier.push(left)
     }
     :reload => {
       tab.reload()
-      model = Model { digits: model.digits, places: model.places, cursor: model.places.size }
+      model = Model { name: model.name, places: model.places, cursor: model.places.size }
     }
   }
 }
@@ -287,7 +340,7 @@ test "the page agrees with a plain row of words" {
   var rng = random.new(2 * session + if is_on_birthday { 1 } else { 0 })
   tab = open_muted()
   var model = Model {
-    digits: List.filled_by(max_words, at => "{Source.pi.digit(at)}").join(""),
+    name: "π",
     places: ["how", "i", "wish"].map(text => Place { text }),
     cursor: 3,
   }
@@ -296,13 +349,20 @@ test "the page agrees with a plain row of words" {
     tab.click("Birthdays")
     tab.type("Birthday 1", "2004-05-23")
     tab.click("Start the poem")
-    model = Model { digits: "2352004".repeat(45), places: [], cursor: 0 }
+    model = Model { name: "23.5.2004", places: [], cursor: 0 }
   }
 
   // This gives the steps some words to disturb.
   take_step(tab, edit model, :surprise)
-  for _ in 0..55 {
-    take_step(tab, edit model, random_step(edit rng))
+  for turn in 1..=if is_on_birthday { 62 } else { 55 } {
+    step = if is_on_birthday and turn % 8 == 0 {
+      Step.change_dates(rng.below(birthdays.size))
+    } else {
+      random_step(edit rng)
+    }
+
+    take_step(tab, edit model, step)
+    expect tab.texts(css(".colophon"))[0].ends_with(" on the digits of {model.name}")
     expect model.read_rails(tab) == model.places.map(place => place.on_rails())
     model.expect_verse(tab)
     expect tab.attribute(css(".current"), "id") == "place-{model.cursor}"
