@@ -33,7 +33,7 @@ pub view BirthdayDialog(on.close) {
 
 // `seen` is the poem as it was when this was opened, and `birthdays` are its dates.
 pub view ChangeDatesDialog(seen: Leaf, birthdays: Birthdays, on.close) {
-  var dates: List<Date?> = birthdays.as_entered().0.map(date => some(date))
+  var dates = birthdays.as_entered().0
   var order = birthdays.as_entered().1
   live source = digits.of_birthdays(@dates.filter_map(date => date), @order)
   live misfits = @source.map(it => seen.poem.misfits(it)) else []

@@ -46,6 +46,11 @@ fn DateOrder.read(self, text: Str) -> Date? {
   Date.of(try year.to_int(), try month.to_int(), try day.to_int())
 }
 
+pub proof fn date_reads_back(date: Date, order: DateOrder, other: DateOrder) {
+  claim order.read(order.write(date)) == date
+  claim other == order or other.read(order.write(date)) is none
+}
+
 // `dates` has the birthdays as they're written, and `digits` has one round of their digits.
 pub data Birthdays { dates: List<Text>, digits: List<Digit> } where digits.size > 0
 
@@ -54,17 +59,41 @@ pub Source is Json
 
 // Returns none if there are no dates.
 pub fn of_birthdays(birthdays: [Date], order: DateOrder) -> Source? {
+  // The digits are those of the dates that the sheet names.
+  claim if result is some(source) {
+    source is :birthdays(made) and made.digits == digits_in(source.label())
+  }
+
+  claim if result is some(:birthdays(made)) {
+    made.dates == birthdays.map(date => order.write(date))
+  }
+
   dates = birthdays.map(date => order.write(date))
-  digits = digits_in(dates.join(" "))
+  digits = digits_in(dates.join(" & "))
   if digits.is_empty() { return none }
   Source.birthdays(Birthdays { dates, digits })
 }
 
 // The dates and the order that these were made from. No release has saved them but as text.
-pub fn Birthdays.as_entered(self) -> (List<Date>, DateOrder) {
+pub fn Birthdays.as_entered(self) -> (List<Date?>, DateOrder) {
   order = DateOrder.all.first_where(it => @dates.any(text => it.read(text) is not none))
     else DateOrder.day_first
-  (@dates.filter_map(text => order.read(text)), order)
+  (@dates.map(text => order.read(text)), order)
+}
+
+pub proof fn birthdays_read_back(made: Birthdays, dates: [Date], order: DateOrder) {
+  require not dates.is_empty() and made.dates == dates.map(date => order.write(date))
+  claim made.as_entered().1 == order and made.as_entered().0 == dates.map(date => some(date))
+
+  prove every i in 0..dates.size {
+    every other: DateOrder {
+      other.read(made.dates[i]) == if other == order { dates[i] } else { none }
+    }
+  } by {
+    date_reads_back(dates[i], order, :day_first)
+    date_reads_back(dates[i], order, :month_first)
+    date_reads_back(dates[i], order, :year_first)
+  }
 }
 
 // Birthdays run out quickly, so they go round again.

@@ -70,7 +70,8 @@ test "any birthdays give their own digits, all the way to the last word" (
 
 fn entered(source: Source) -> (List<Date>, DateOrder) {
   :birthdays(birthdays) = source else panic("not birthdays")
-  birthdays.as_entered()
+  (dates, order) = birthdays.as_entered()
+  (dates.map(date => date else panic("a date wasn't read")), order)
 }
 
 test "any birthdays read back as the dates and the order that they were made from" (

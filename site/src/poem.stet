@@ -111,6 +111,10 @@ pub fn Poem.lift(edit self, at: Int) {
 
 // The places whose words wouldn't fit on other digits.
 pub fn Poem.misfits(self, source: Source) -> List<Int> {
+  claim every at: Int {
+    result.has(at) == (@word_at(at) is some(word) and word.text.size != source.letters(at))
+  }
+
   var found = List<Int>()
   for at, slot in @slots {
     if slot.word is some(word) and word.text.size != source.letters(at) { found.push(at) }
@@ -121,6 +125,17 @@ pub fn Poem.misfits(self, source: Source) -> List<Int> {
 
 // The poem on other digits, with the words that don't fit them taken out.
 pub fn Poem.moved_to(self, take source: Source) -> Poem {
+  claim result.source == source
+
+  // No word is lost unless the writer was told of it, and none moves.
+  claim every at: Int {
+    result.word_at(at) == if @misfits(source).has(at) { none } else { @word_at(at) }
+  }
+
+  claim if @misfits(source).is_empty() { result.slots == @slots }
+  claim every at in 0..result.slots.size { result.mark(at) == @mark(at) }
+  claim every at in 0..result.slots.size - 1 { result.spacing(at) == @spacing(at) }
+
   var kept = copy self
   for at in @misfits(source) { kept.lift(at) }
   Poem { source, slots: kept.slots }
