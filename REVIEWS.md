@@ -63,3 +63,49 @@ README.md names each of these gaps. I tried them, and each could hurt a writer.
 
 Storage that's edited by hand can also make the sheet name 25.12.2001 over the digits of 12.4.1990.
 I found no way to do that from the page.
+
+## 2027-01-08, of b40fe9d
+
+I used the built page in Chromium, and looked where the review above didn't. I tried dragging by
+mouse and by touch, phone sizes, composed (IME) typing, Ctrl+Z and double clicks in dialogs, PDFs on
+three papers and in landscape, the saved SVG, 30 birthdays, far time zones, blocked storage, a killed
+browser, a frozen tab, the Back button, a tab on an earlier release, and a notebook of 300 poems.
+I also made over 10,000 random edits, some on a full poem, and compared the digits, the rails, the
+verse and the spiral after each. I found one new bug, and no proved rule that fails. I didn't listen
+to the sound, or use a real phone or another browser.
+
+### Bug 3: Backspace on an empty poem panics, and the page can't be written in
+
+**Input.** Click *New poem*, click the word field, and press Backspace. Typing `Ho` and pressing
+Backspace once too often does it too, and so does clearing "How I wish" with four Backspaces, or
+starting a poem on a birthday in place of *New poem*.
+
+**Right answer.** Nothing happens, since there's no word to take out. *Take out* is off there.
+
+**What it did.** It showed "Something went wrong", and the console had "require is false". The tray
+and the status line vanished, and no place on the rails was lit. Typing `How ` then left the field
+and the poem empty, and *Surprise me* wrote nothing. Each of those panicked again. Clicking *New poem*
+didn't help.
+
+Clicking a place on the rails brought the page back, as did Undo or a reload, but nothing tells the
+writer so. No saved poem was lost.
+
+### For the owner to decide
+
+These go on from the four above.
+
+5. **After a swap, should a typed "." go where *Full stop* would?** README.md says that they're the
+   same. In "How I wish I could calculate pi", swap "could" for "might" from the tray. The cursor goes
+   to the end, and the status line says "Give it a full stop". Typing "." gave "How I wish I might!",
+   with a cross, and "Calculate pi" on a new line. Backspace after a swap goes the other way, and
+   takes out "pi".
+6. **Should Escape in the box ask first?** It closes the box and drops all that was typed there, and
+   Undo can't bring that back. In the word field, the same key only clears a search.
+7. **Should a long paste into the word field slide in one block at a time?** With 314 words, the rails
+   scrolled to the end, and showed no words there for over 45 s. The box shows them at once.
+8. **Is it all right that a tab on an earlier release strips every poem?** README.md names this gap.
+   I saved "How I wish, / I could: calculate pi?", and typed one word into another poem in a tab on
+   a789d65. The first became "How I wish I could calculate pi!", on one line, with no notice.
+
+Two small things: after a killed browser, the page kept every word but opened on the first poem and
+not the last one used. And at 320 px, with a word picked, the page was 356 px wide.
