@@ -1,7 +1,7 @@
 import test_tabs { BrowserTab, css }
 import ./digits { Birthdays, Digit, Source }
 import ./helpers { poem_of_letters }
-import ./page_helpers { board, choose, open_muted, open_on, select }
+import ./page_helpers { board, choose, open_muted, open_new, open_on, open_on_birthday, select }
 import ./poem { Poem }
 
 with test_tabs
@@ -201,6 +201,29 @@ test "Enter places a word, and Backspace in an empty field takes it out" {
   tab.key_down("backspace")
   tab.key_repeat("backspace")
   expect board(tab) == "3how 1I 4wish"
+}
+
+test "Backspace in a new poem does nothing" {
+  (tab, text, placed) = if each(false, true) {
+    (open_on_birthday("1990-04-12", "Day first"), "I", "1I")
+  } else {
+    (open_new(), "How", "3how")
+  }
+
+  offered = tab.texts(css(".choice"))
+  tab.press_in(field, "backspace")
+  expect tab.texts(css(".choice")) == offered and offered[0].size == text.size
+  expect tab.is_disabled("Undo")
+  tab.type(field, "{text} ")
+  expect board(tab) == placed
+}
+
+test "a Backspace too many adds no step for Undo" {
+  tab = open_muted()
+  for _ in 0..5 { tab.press_in(field, "backspace") }
+  expect board(tab) == "" and tab.attribute(css(".current"), "id") == "place-0"
+  tab.click("Undo")
+  expect board(tab) == "3how"
 }
 
 test "a typed full stop goes after the word that it was typed after" {
