@@ -1,5 +1,7 @@
-import test_tabs { css, open_tab }
-import ./page_helpers { open_muted }
+import test_tabs { BrowserTab, css, open_tab }
+import ./digits { Source, max_words }
+import ./helpers { birthday, poem_of_letters }
+import ./page_helpers { open_muted, open_on, select }
 
 with test_tabs
 
@@ -56,4 +58,47 @@ test "Redo is beside Undo at any width, and at 390 pixels they don't have a row 
 test "random use never breaks the page" {
   set_time_limit(120s)
   open_muted().run_random_steps(60)
+}
+
+const field_keys = ["backspace", "delete", "enter", "escape", "space", "a", ".", ",", "?"]
+
+const buttons = ["Take out", css(".full-stop"), "Surprise me", "Copy text", "Undo", "Redo"]
+
+// The page has a place to write in, unless the poem is full, and says what it needs.
+fn expect_working(tab: BrowserTab) {
+  is_full = tab.has_text(css(".status-line"), "That's the last digit")
+  expect tab.count(css(".place.current")) == if is_full { 0 } else { 1 }
+  expect is_full or tab.has_text(css(".status-line"), " letter")
+  expect tab.is_visible(css(".tray"))
+}
+
+// Each control is used three times running, which takes it past the end of what it works on.
+test "no key or button breaks the page, at either end of an empty, a short or a full poem" {
+  set_time_limit(120s)
+  (source, count, at) = each(
+    (Source.pi, 0, 0),
+    (birthday("1990-04-12"), 0, 0),
+    (Source.pi, 1, 0),
+    (Source.pi, 2, 0),
+    (Source.pi, 2, 2),
+    (Source.pi, max_words, 0),
+    (Source.pi, max_words, max_words - 1),
+    (Source.pi, max_words, max_words),
+  )
+  tab = open_on(poem_of_letters("z", count, source))
+  for control in field_keys[..] + buttons {
+    if at < count { select(tab, at) }
+    for _ in 0..3 {
+      if field_keys.has(control) {
+        tab.press_in("Type a word", control)
+      } else if tab.is_enabled(control) {
+        tab.click(control)
+      }
+
+      expect_working(tab)
+    }
+
+    tab.type("Type a word", "")
+    while tab.is_enabled("Undo") { tab.click("Undo") }
+  }
 }

@@ -38,8 +38,9 @@ pub live draft = @leaf.poem
 
 pub var history = undo.History<Poem>.new(max_steps: 200)
 
-// The slot that was picked for editing, or none to carry on at the end.
-var picked: Int? = none
+// The slot that was picked for editing, or none to carry on at the end. Most of the page is drawn
+// from this, so a handler that gives it a place before the first is stopped and undone.
+var picked: Size? = none
 
 // The word in the tray that has the pointer or the focus.
 var considered: Word? = none
