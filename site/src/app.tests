@@ -87,7 +87,7 @@ test "no key or button breaks the page, at either end of an empty, a short or a 
   )
   tab = open_on(poem_of_letters("z", count, source))
   for control in field_keys[..] + buttons {
-    if at < count { select(tab, at) }
+    if at < count and not tab.is_visible(css("#place-{at}.current")) { select(tab, at) }
     for _ in 0..3 {
       if field_keys.has(control) {
         tab.press_in("Type a word", control)

@@ -132,6 +132,7 @@ pub fn finish_sentence() {
 
 pub fn lift() {
   at = @selected
+  if @draft.word_at(at) is none { return }
   commit(at, :lift)
   move_to(if at < @draft.slots.size { at } else { none })
 }
