@@ -1,7 +1,9 @@
 import test_tabs { BrowserTab, css }
 import ./digits { Birthdays, Digit, Source }
 import ./helpers { poem_of_letters }
-import ./page_helpers { board, choose, open_muted, open_new, open_on, open_on_birthday, select }
+import ./page_helpers {
+  board, choose, copied, crosses, open_muted, open_new, open_on, open_on_birthday, select,
+}
 import ./poem { Poem }
 
 with test_tabs
@@ -49,6 +51,11 @@ test "a rubbed-out word can be replaced from the tray, or skipped with Enter" {
 fn select_start(tab: BrowserTab, count: Int) {
   tab.press_in(field, "home")
   for _ in 0..count { tab.press("shift+right") }
+}
+
+fn put_caret(tab: BrowserTab, at: Int) {
+  tab.press_in(field, "home")
+  for _ in 0..at { tab.press("right") }
 }
 
 test "the rest of the line also waits when the space goes with the refused word" {
@@ -137,6 +144,49 @@ test "however a refused word and its marks are rubbed out, the line waits for it
     expected.add("4owls{if mending is :skipped { "" } else { " 4find" }} 4cats 4hide. ")
     expect board(tab) == expected.trim() and tab.value(field) == ""
   }
+}
+
+test "what's left of a refused word isn't placed on the way to rubbing it out" {
+  tab = open_muted()
+  tab.paste(field, "also could calculate pi. ")
+  key = each("backspace", "delete")
+  put_caret(tab, if key == "backspace" { 4 } else { 0 })
+  for _ in 0..4 {
+    tab.press(key)
+    expect board(tab) == "3how 1I 4wish" and tab.value(field).ends_with(" could calculate pi. ")
+  }
+
+  tab.press("I")
+  expect copied(tab) == "How I wish I could calculate pi!" and crosses(tab) == 0
+}
+
+// Leaves "wish I could calculate pi. " in the field, with the caret after "wish".
+fn open_on_shortened_word() -> BrowserTab {
+  tab = open_new()
+  tab.paste(field, "How I wished I could calculate pi. ")
+  put_caret(tab, 6)
+  for _ in 0..2 { tab.press("backspace") }
+  expect board(tab) == "3how 1I" and tab.value(field) == "wish I could calculate pi. "
+  tab
+}
+
+test "a refused word that's been shortened to fit is placed by Enter, or by a space after it" {
+  tab = open_on_shortened_word()
+  tab.press(each("enter", "space"))
+  expect copied(tab) == "How I wish I could calculate pi!" and tab.value(field) == ""
+}
+
+test "it can also be rubbed out altogether" {
+  tab = open_on_shortened_word()
+  for _ in 0..4 { tab.press("backspace") }
+  expect board(tab) == "3how 1I" and tab.value(field) == " I could calculate pi. "
+}
+
+test "typing further along the line doesn't place it" {
+  tab = open_on_shortened_word()
+  tab.press("end")
+  press_keys(tab, "softly ")
+  expect board(tab) == "3how 1I" and tab.value(field) == "wish I could calculate pi. softly "
 }
 
 test "the line waits while its later words are edited too" {
