@@ -1,3 +1,4 @@
+import random
 import test_tabs { BrowserTab, css }
 import ./digits { Birthdays, Digit, Source }
 import ./helpers { poem_of_letters }
@@ -187,6 +188,21 @@ test "typing further along the line doesn't place it" {
   tab.press("end")
   press_keys(tab, "softly ")
   expect board(tab) == "3how 1I" and tab.value(field) == "wish I could calculate pi. softly "
+}
+
+// Every digit is a 1, so almost anything that's left of these lines would fit.
+test "no deleting or cutting in the field changes the poem" {
+  set_time_limit(120s)
+  (line, seed) = (each("aIa, I a.", "Ia?", "a'I  aa a "), each(1..=3))
+  var rng = random.new(seed)
+  tab = open_on_digits([1])
+  tab.paste(field, "a {line}")
+  while not tab.value(field).is_empty() {
+    put_caret(tab, rng.below(tab.value(field).size + 1))
+    for _ in 0..rng.below(3) { tab.press("shift+right") }
+    tab.press(["backspace", "delete", "ctrl+x"][rng.below(3)])
+    expect board(tab) == "1a"
+  }
 }
 
 test "the line waits while its later words are edited too" {
