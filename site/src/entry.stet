@@ -118,6 +118,11 @@ pub fn replacement(refused: Str, before: Str, after: Str, inserted: Str) -> Text
   first_word(after.first_bytes(end))
 }
 
+// Whether `after` is `before` with at most one stretch taken out of it.
+pub fn only_deletes(before: [u8], after: [u8]) -> Bool {
+  after.size <= before.size and before.ends_with(after[shared_start(before, after)..])
+}
+
 fn shared_start(first: [u8], second: [u8]) -> Int {
   var count = 0
   while count < min(first.size, second.size) and first[count] == second[count] { count += 1 }

@@ -32,3 +32,10 @@ test "after any edit, the replacement is a start of the field's first word" (
   word = replacement(first_word(before), before, after, spelled(inserted))
   expect first_word(after).starts_with(word)
 }
+
+test "any deletion is told from typing" (start: List<Key>, removed: List<Key>, end: List<Key>) {
+  before = spelled(start + removed + end)
+  expect only_deletes(before, spelled(start + end))
+  expect not only_deletes(before, "{spelled(start)}x{spelled(end)}")
+  expect only_deletes(spelled(start + end), before) == removed.is_empty()
+}

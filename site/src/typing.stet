@@ -58,8 +58,14 @@ fn take_in(text: Str) {
   }
 }
 
-// `inserted` is what this edit has typed or pasted.
-fn retype(text: Str, inserted: Str) {
+fn hear_edit(text: Str, event: TextEvent) {
+  // A phone's keyboard reports all of the word that it's composing, even after a Backspace.
+  inserted = if event.is_composing and entry.only_deletes(@typed, text) { "" } else { event.text }
+  retype(text, inserted, (event.selection?.1 else 0) - inserted.size)
+}
+
+// `inserted` is what this edit has typed or pasted, and `at` is where that begins.
+fn retype(text: Str, inserted: Str, at: Int) {
   was = @first_word
   word = if @was_refused {
     entry.replacement(was, @typed, text, inserted)
@@ -69,9 +75,12 @@ fn retype(text: Str, inserted: Str) {
 
   if word != was { @is_article_switched = false }
 
-  // A replacement is ready once there is one, and it no longer runs into the next word.
-  is_ready = not word.is_empty() and word == entry.first_word(text)
-  if is_ready or not @was_refused or text.is_blank() { return take_in(text) }
+  // A replacement is ready once the writer has typed one, and it no longer runs into the next word.
+  // What a deletion leaves isn't one, even if it would fit.
+  is_typed = not inserted.is_empty() and at <= word.size
+  is_ready = is_typed and not word.is_empty() and word == entry.first_word(text)
+  has_line_to_hold = @was_refused and word != text and not text.is_blank()
+  if is_ready or not has_line_to_hold { return take_in(text) }
   desk.consider(none)
   @typed = text
   @refused = word
@@ -102,9 +111,9 @@ pub view WordField() {
       autocapitalize="none"
       spellcheck="false"
       value={@typed}
-      on.input={retype(value, event.text)}
+      on.input={hear_edit(value, event)}
       on.keydown={
-        if event.key == "Escape" { retype("", "") }
+        if event.key == "Escape" { retype("", "", 0) }
 
         // A key that's held down to clear the field mustn't go on to eat the poem.
         if event.key == "Backspace" and @typed.is_empty() and not event.repeat { desk.lift() }
