@@ -7,6 +7,7 @@ with test_tabs
 
 const box = "Poem text"
 const field = "Type a word"
+const warning = "Cancel drops your changes."
 
 fn remark(tab: BrowserTab) -> Text { tab.texts(css("#box-remark"))[0] }
 
@@ -69,10 +70,31 @@ test "deleting a word shows the rest on their new digits, and canceling changes 
   tab.type(box, tab.value(box).replace("wish ", ""))
   expect remark(tab) == "Word 3, “I”, has 1 letter and needs 4."
   expect tab.texts(css(".misfit small")).join("") == "415926"
-  if each(false, true) { tab.click("Cancel") } else { tab.press("escape") }
+  tab.click("Cancel")
   expect board(tab) == before
   tab.click("Edit as text")
   expect tab.value(box) == "How I wish I could recollect pi easily today!"
+}
+
+test "Escape leaves a changed text in the box, and Cancel drops it" {
+  tab = open_muted()
+  tab.click("Edit as text")
+  tab.type(box, "How I wish I could calculate pi")
+  for _ in 0..3 { tab.press("escape") }
+  expect tab.is_visible(box) and tab.value(box) == "How I wish I could calculate pi"
+  expect tab.is_visible(warning)
+  tab.click("Use this text")
+  expect copied(tab) == "How I wish I could calculate pi"
+
+  tab.click("Edit as text")
+  expect not tab.is_visible(warning)
+  tab.press("escape")
+  expect not tab.is_visible(box)
+
+  tab.click("Edit as text")
+  tab.type(box, "{tab.value(box)} easily")
+  tab.click("Cancel")
+  expect not tab.is_visible(box) and copied(tab) == "How I wish I could calculate pi"
 }
 
 test "an unlisted word is guessed, until its writer says what it is" {
