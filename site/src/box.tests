@@ -1,3 +1,4 @@
+import random
 import test_tabs { BrowserTab, css, wait }
 import ./page_helpers {
   board, copied, crosses, open_muted, open_new, open_on_birthday, open_rows, select, use_text,
@@ -95,6 +96,54 @@ test "Escape leaves a changed text in the box, and Cancel drops it" {
   tab.type(box, "{tab.value(box)} easily")
   tab.click("Cancel")
   expect not tab.is_visible(box) and copied(tab) == "How I wish I could calculate pi"
+}
+
+type Slip = escape | shifted_escape | held_escape | click_outside | tab_away | add_letter | rub_out
+
+fn slip_up(tab: BrowserTab, slip: Slip) {
+  match slip {
+    :escape => tab.press("escape")
+    :shifted_escape => tab.press("shift+escape")
+    :held_escape => {
+      tab.key_down("escape")
+      for _ in 0..3 { tab.key_repeat("escape") }
+      tab.key_up("escape")
+    }
+    :click_outside => {
+      tab.point_at(css("dialog"), -10.0, -10.0)
+      tab.pointer_down()
+      tab.pointer_up()
+    }
+    :tab_away => tab.press("tab")
+    :add_letter | :rub_out => {
+      tab.press_in(box, "end")
+      tab.press(if slip is :rub_out { "backspace" } else { "x" })
+    }
+  }
+}
+
+// The click takes this to Chromium, which closes a dialog at a second Escape even if the page
+// refused the first.
+test "nothing but its two buttons closes a box whose text has changed" {
+  set_time_limit(120s)
+  var rng = random.new(each(1..=3))
+  tab = open_muted()
+  tab.click("Edit as text")
+  slip_up(tab, :click_outside)
+  var text = "How I wish"
+  for _ in 0..30 {
+    slip = Slip.all[rng.below(Slip.all.size)]
+    slip_up(tab, slip)
+    if slip is :add_letter { text.add("x") }
+    if slip is :rub_out { text.truncate(text.size - 1) }
+    if slip is :escape | :shifted_escape | :held_escape and text == "How I wish" {
+      expect not tab.is_visible(box)
+      tab.click("Edit as text")
+    }
+
+    expect tab.count(css("dialog:modal")) == 1 and tab.value(box) == text
+    expect tab.is_visible(warning) == (text != "How I wish")
+  }
 }
 
 test "an unlisted word is guessed, until its writer says what it is" {
