@@ -30,6 +30,10 @@ textarea { width: 100%; field-sizing: fixed; resize: none }
 #box-remark { min-height: 1lh; color: var(--faint); overflow-wrap: anywhere }
 #box-remark.problem { color: var(--alarm) }
 
+footer { align-items: center }
+footer button { flex: none }
+.warning { flex: 1 1 0; line-height: 1.2 }
+
 @media (width < 40rem) {
   .box { padding: 0.9rem }
   .sides { grid-template-columns: 100% }

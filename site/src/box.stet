@@ -7,7 +7,9 @@ import ./verse
 
 pub view TextBox(on.close) {
   var seen = desk.leaf
-  var text = verse.text(desk.draft)
+  live opened_with = verse.text(@seen.poem)
+  var text = @opened_with
+  live is_changed = @text != @opened_with
   live source = @seen.poem.source
   live found = manuscript.read(@text)
   live problem = @found.problem(@source)
@@ -33,8 +35,14 @@ pub view TextBox(on.close) {
     on.close()
   }
 
-  // Unlike a plain dialog, this doesn't lose the text to a click outside it.
-  <dialog.AlertDialog class="box" aria-label="Your poem as text" on.close={on.close()}>
+  // Unlike a plain dialog, this doesn't lose the text to a click outside it. Without `closedby`,
+  // a second Escape would close it for a moment, but not every browser knows that attribute.
+  <dialog.AlertDialog
+    class="box"
+    aria-label="Your poem as text"
+    closedby={if @is_changed { "none" } else { "closerequest" }}
+    on.close={if not @is_changed { on.close() }}
+  >
     <form on.submit={use_text()}>
       <h2>"Edit as text"</h2>
       <p class="muted">
@@ -66,6 +74,9 @@ pub view TextBox(on.close) {
         {@problem else next_need(@source, @found.places.size)}
       </p>
       <footer>
+        <p class="warning" aria-live="polite">
+          if @is_changed { "Cancel drops your changes." }
+        </p>
         <button type="button" on.click={on.close()}>"Cancel"</button>
         <button class="primary" disabled={@problem is not none}>"Use this text"</button>
       </footer>
