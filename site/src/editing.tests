@@ -1,5 +1,5 @@
 import test_tabs { css }
-import ./page_helpers { board, choose, open_muted, select }
+import ./page_helpers { board, choose, crosses, open_muted, select, use_text }
 
 with test_tabs
 
@@ -55,6 +55,18 @@ test "a surprise finishes the sentence, and is undone in one step" {
   expect tab.count(css(".place.stuck")) == 0
   tab.click("Undo")
   expect board(tab) == "3how 1I 4wish 1a"
+}
+
+test "a surprise fills a whole sheet of gaps, and is undone in one step" {
+  set_time_limit(60s)
+  tab = open_muted()
+  use_text(tab, "{"_ ".repeat(313)}sky")
+  select(tab, 0)
+  tab.click("Surprise me")
+  blocks = tab.texts(css(".board .block"))
+  expect blocks.size == 314 and blocks[313] == "sky" and crosses(tab) == 0
+  tab.click("Undo")
+  expect tab.texts(css(".board .block")) == ["sky"] and tab.count(css(".socket")) == 313
 }
 
 test "the status line follows the cursor and the sentence" {
