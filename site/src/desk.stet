@@ -13,6 +13,9 @@ import ./sound
 import ./verdict
 import ./words { Kind, Word }
 
+// This many blocks slide in within two seconds.
+const most_sliding = 10
+
 // Earlier releases kept the notebook here. It stands in until the first save, and is then removed.
 live left_by_earlier_release = storage.slot("notebook", Notebook(), from_text: read_notebook)
 
@@ -171,9 +174,12 @@ fn commit(at: Int, change: Change) {
   changed = changes.apply(@draft, at, change)
   if changed == @draft { return }
   @history.record(@draft)
+
+  // The blocks of a whole text, or of a long surprise, would take up to a minute to slide in.
+  is_instant = change is :rewrite(_)
+    or (change is :surprise(_) and changed.word_count() - @draft.word_count() > most_sliding)
   for other, slot in changed.slots {
-    // The blocks of a whole text would take up to a minute to slide in.
-    if change is :rewrite(_) { break }
+    if is_instant { break }
 
     // A word that has only been reread doesn't slide in again.
     is_new = @draft.word_at(other) is none or (other == at and change is :choose(_) | :type_in(_))

@@ -97,7 +97,7 @@ pub fn look_ahead(frame: Frame, shelves: [Shelf], variety: Size = 0) -> Outlook 
 }
 
 // One word of each kind that could stand at this place.
-fn choices(frame: Frame, shelves: [Shelf], at: Size, variety: Size) -> List<Word> {
+pub fn choices(frame: Frame, shelves: [Shelf], at: Size, variety: Size) -> List<Word> {
   require at < frame.lengths.size
   claim every word in result { allows(frame, shelves, at, word) }
   claim every word: Word {

@@ -1,10 +1,9 @@
 // Writes the rest of a sentence by taking the tray's own advice at random.
 import random { Rng }
-import ./advice
-import ./digits { max_words }
 import ./lexicon
 import ./poem { Poem, keeps_marks, keeps_spacing, keeps_stops, only_adds_words, same_sentence }
-import ./verdict { can_suggest, has_ending, is_whole }
+import ./scout { Scout }
+import ./verdict { has_ending, is_whole }
 import ./words { Part, Word }
 
 // Finishes the sentence that `at` is in, and gives it a full stop. A dead end is left as it is.
@@ -32,19 +31,7 @@ pub fn finish_sentence(edit poem: Poem, at: Int, edit rng: Rng) {
   proof verdict.same_ending(poem, start, at)
 
   // It wanders for a few words, and then takes the shortest way home.
-  for next in start..min(poem.slots.size + rng.between(3, 6), limit) {
-    invariant only_adds_words(before, poem) and keeps_stops(before, poem)
-    invariant keeps_marks(before, poem) and keeps_spacing(before, poem)
-    invariant next <= poem.slots.size and has_ending(poem, start)
-
-    if poem.word_at(next) is not none { continue }
-    word = choose_word(poem, next, edit rng) else break
-    spec unplaced = poem
-    _ = poem.place(next, word)
-    proof verdict.taking_advice(unplaced, poem, next, word)
-    proof verdict.same_ending(poem, start, next)
-  }
-
+  wander(edit poem, start, min(poem.slots.size + rng.between(3, 6), limit), edit rng)
   poem = verdict.with_ending(poem, start, rng.below(1000))
   proof same_sentence(before, poem, start)
   last = min(limit, poem.slots.size) - 1
@@ -56,12 +43,40 @@ pub fn finish_sentence(edit poem: Poem, at: Int, edit rng: Rng) {
   prove poem.sentence_limit(start) - 1 == last
 }
 
-// The part of speech is drawn first, or the many nouns would crowd out the few small words.
-fn choose_word(poem: Poem, at: Int, edit rng: Rng) -> Word? {
-  require 0 <= at <= poem.slots.size and at < max_words
-  claim if result is some(word) { can_suggest(poem, at, word) }
+// Fills each place from the start of a sentence up to `end`, or as far as any word can follow.
+fn wander(edit poem: Poem, start: Int, end: Int, edit rng: Rng) {
+  proved require has_ending(poem, start) and poem.sentence_start(start) == start
+  proved require end <= poem.sentence_limit(start)
+  claim only_adds_words(old poem, poem) and keeps_stops(old poem, poem)
+  claim keeps_marks(old poem, poem) and keeps_spacing(old poem, poem)
+  claim has_ending(poem, start)
 
-  suggested = advice.advise(poem, at, lexicon.shelves).suggested
+  spec before = poem
+  var guide = Scout(poem.frame(start), lexicon.shelves)
+  for next in start..end {
+    invariant only_adds_words(before, poem) and keeps_stops(before, poem)
+    invariant keeps_marks(before, poem) and keeps_spacing(before, poem)
+    invariant poem.slots.size == max(before.slots.size, next) and has_ending(poem, start)
+    invariant guide.frame == before.frame(start) and guide.shelves == lexicon.shelves
+    invariant every filled in start..next { poem.word_at(filled) is not none }
+    invariant every later: Int { later < next or poem.word_at(later) == before.word_at(later) }
+
+    if poem.word_at(next) is not none { continue }
+    proof same_sentence(before, poem, start)
+    proof verdict.same_ending(poem, start, next)
+    suggested = guide.suggest(poem.frame(next), next - start)
+    word = choose_word(poem, suggested, edit rng) else break
+    spec unplaced = poem
+    _ = poem.place(next, word)
+    proof verdict.taking_advice(unplaced, poem, next, word)
+    proof verdict.same_ending(poem, start, next)
+  }
+}
+
+// The part of speech is drawn first, or the many nouns would crowd out the few small words.
+fn choose_word(poem: Poem, suggested: [Word], edit rng: Rng) -> Word? {
+  claim if result is some(word) { suggested.has(word) }
+
   parts = Part.all.filter(part => suggested.any(word => word.part() == part))
   part = parts[try rng.weighted(parts.map(it => fondness(it)))]
   choices = suggested.filter(word => word.part() == part)

@@ -1,4 +1,5 @@
 import time
+import ./advice
 import ./digits { Source }
 import ./helpers { birthday, poem_of, word }
 import ./grammar
