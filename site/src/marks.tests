@@ -1,5 +1,5 @@
-import test_tabs { css }
-import ./page_helpers { copied, crosses, open_muted, open_new, select }
+import test_tabs { BrowserTab, css }
+import ./page_helpers { choose, copied, crosses, open_muted, open_new, select }
 
 with test_tabs
 
@@ -59,4 +59,36 @@ test "a mark stays with a gap, unless no word comes after it" {
   expect copied(tab) == "Now,"
   tab.type(field, "I sing a comet ")
   expect copied(tab) == "Now, I sing a comet"
+}
+
+// Leaves "could" picked in "How I wish I could calculate pi".
+fn open_for_swap() -> BrowserTab {
+  tab = open_muted()
+  tab.type(field, "I could calculate pi ")
+  select(tab, 4)
+  tab
+}
+
+test "after a swap, a mark that's typed alone goes at the end" {
+  (key, text) =
+    each((".", "How I wish I might calculate pi!"), ("?", "How I wish I might calculate pi?"))
+  tab = open_for_swap()
+  choose(tab, "might")
+  tab.type(field, key)
+  expect copied(tab) == text and crosses(tab) == 0
+}
+
+test "a mark that's typed or pasted with a word stays with it" {
+  tab = open_for_swap()
+  match each("typed", "pasted", "pasted apart", "chosen") {
+    "typed" => tab.type(field, "might,")
+    "pasted" => tab.paste(field, "might,")
+    "pasted apart" => tab.paste(field, "might , ")
+    else => {
+      tab.type(field, "mig,")
+      choose(tab, "might")
+    }
+  }
+
+  expect copied(tab) == "How I wish I might, calculate pi"
 }
