@@ -229,12 +229,14 @@ fn take_suggestion(tab: BrowserTab, edit model: Model, choice: Int) {
 
 type Step =
   | type_word(is_second: Bool, key: Int)
+  | type_mark(key: Int)
   | edit_as_text(Int)
   | change_dates(Int)
   | type_misfit
   | take_suggestion(Int)
   | select(Int)
   | take_out
+  | backspace
   | full_stop
   | surprise
   | undo
@@ -250,6 +252,10 @@ fn take_step(tab: BrowserTab, edit model: Model, step: Step) {
       tab.type(field, text + keys[key])
       model.put(text)
       if key > 0 { model.put_mark(at, keys[key]) }
+    }
+    :type_mark(key) => {
+      tab.type(field, keys[key])
+      if not model.places.is_empty() { model.put_mark(model.selected(), keys[key]) }
     }
     :edit_as_text(choice) => edit_as_text(tab, edit model, choice)
     :change_dates(choice) => {
@@ -276,6 +282,10 @@ fn take_step(tab: BrowserTab, edit model: Model, step: Step) {
     :take_out => if model.text_at(model.selected()) != "" {
       tab.click("Take out")
       model.take_out()
+    }
+    :backspace => {
+      tab.press_in(field, "backspace")
+      if model.text_at(model.selected()) != "" { model.take_out() }
     }
     :full_stop => if not model.places.is_empty() {
       tab.click(css(".full-stop"))
@@ -315,7 +325,7 @@ fn take_step(tab: BrowserTab, edit model: Model, step: Step) {
 }
 
 fn random_step(edit rng: Rng) -> Step {
-  match rng.below(22) {
+  match rng.below(25) {
     0..=3 => :type_word(
       is_second: rng.below(2) == 0,
       key: if rng.below(2) == 0 { 0 } else { rng.below(keys.size) },
@@ -329,8 +339,24 @@ fn random_step(edit rng: Rng) -> Step {
     16 | 17 => :undo
     18 => :redo
     19 | 20 => :edit_as_text(rng.below(100))
+    21 | 22 => :type_mark(rng.between(1, keys.size - 1))
+    23 => :backspace
     else => if rng.below(2) == 0 { :reload } else { :redo }
   }
+}
+
+fn model_of(line: Str) -> Model {
+  places = line.words().list().map(text => Place { text })
+  Model { name: "π", places, cursor: places.size }
+}
+
+fn Model.expect_shown(self, tab: BrowserTab) {
+  expect tab.texts(css(".colophon"))[0].ends_with(" on the digits of {@name}")
+  expect @read_rails(tab) == @places.map(place => place.on_rails())
+  @expect_verse(tab)
+  expect tab.attribute(css(".current"), "id") == "place-{@cursor}"
+  expect tab.is_disabled("Undo") == @earlier.is_empty()
+  expect tab.is_disabled("Redo") == @later.is_empty()
 }
 
 // Generated steps would take minutes, so these are a few long sessions from seeds.
@@ -339,12 +365,7 @@ test "the page agrees with a plain row of words" {
   (session, is_on_birthday) = (each(1..=4), each(false, true))
   var rng = random.new(2 * session + if is_on_birthday { 1 } else { 0 })
   tab = open_muted()
-  var model = Model {
-    name: "π",
-    places: ["how", "i", "wish"].map(text => Place { text }),
-    cursor: 3,
-  }
-
+  var model = model_of("how i wish")
   if is_on_birthday {
     tab.click("Birthdays")
     tab.type("Birthday 1", "2004-05-23")
@@ -354,7 +375,7 @@ test "the page agrees with a plain row of words" {
 
   // This gives the steps some words to disturb.
   take_step(tab, edit model, :surprise)
-  for turn in 1..=if is_on_birthday { 62 } else { 55 } {
+  for turn in 1..=if is_on_birthday { 70 } else { 62 } {
     step = if is_on_birthday and turn % 8 == 0 {
       Step.change_dates(rng.below(birthdays.size))
     } else {
@@ -362,11 +383,30 @@ test "the page agrees with a plain row of words" {
     }
 
     take_step(tab, edit model, step)
-    expect tab.texts(css(".colophon"))[0].ends_with(" on the digits of {model.name}")
-    expect model.read_rails(tab) == model.places.map(place => place.on_rails())
-    model.expect_verse(tab)
-    expect tab.attribute(css(".current"), "id") == "place-{model.cursor}"
-    expect tab.is_disabled("Undo") == model.earlier.is_empty()
-    expect tab.is_disabled("Redo") == model.later.is_empty()
+    model.expect_shown(tab)
+  }
+}
+
+test "wherever an edit leaves the cursor, a mark that's typed alone goes where Full stop would" {
+  set_time_limit(120s)
+  (at, has_later_gap) = (each(1, 7), each(false, true))
+  step = each(
+    Step.type_word(is_second: false, key: 0),
+    :type_word(is_second: false, key: 2),
+    :take_suggestion(0),
+    :take_out,
+  )
+  tab = open_muted()
+  tab.type(field, "I could calculate pi ")
+  tab.reload()
+  var model = model_of("how i wish i could calculate pi")
+  if has_later_gap {
+    for earlier in [Step.select(4), :take_out] { take_step(tab, edit model, earlier) }
+  }
+
+  for next in [Step.select(at), step] { take_step(tab, edit model, next) }
+  for key in 1..keys.size {
+    take_step(tab, edit model, :type_mark(key))
+    model.expect_shown(tab)
   }
 }
