@@ -59,7 +59,7 @@ pub var seed = Random.below(1_000_000)
 
 pub live cursor = min(@picked else max_words, @draft.slots.size)
 
-// The slot that a full stop or a removal applies to. At the end, that's the last word.
+// The slot that a mark on its own or a removal applies to. At the end, that's the last word.
 pub live selected = min(@cursor, @draft.slots.size - 1)
 
 pub live is_at_end = @cursor == @draft.slots.size
@@ -141,6 +141,8 @@ pub fn lift() {
 }
 
 pub fn toggle_stop() { commit(@selected, :toggle_stop) }
+
+pub fn mark_selected(mark: Mark) { commit(@selected, :punctuate(mark)) }
 
 pub fn mark_latest(mark: Mark) { commit(@latest else @selected, :punctuate(mark)) }
 

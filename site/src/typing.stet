@@ -10,6 +10,9 @@ var typed = ""
 var refused: Text? = none
 live was_refused = @refused is not none
 
+// Whether a word of the line in the field has been placed. A mark later in that line goes with it.
+var is_line_begun = false
+
 // Whether the writer has overruled the guess at that word's article.
 var is_article_switched = false
 
@@ -48,12 +51,16 @@ fn take_in(text: Str) {
     if @entered is some(:listed(word)) {
       desk.place_typed(with_chosen_article(word))
       @is_article_switched = false
+      @is_line_begun = true
     } else if not piece.text.is_empty() {
       @refused = piece.text
       return
     }
 
-    if piece.mark is some(mark) { desk.mark_latest(mark) }
+    if piece.mark is some(mark) {
+      if @is_line_begun { desk.mark_latest(mark) } else { desk.mark_selected(mark) }
+    }
+
     @typed = piece.rest
   }
 }
@@ -74,6 +81,7 @@ fn retype(text: Str, inserted: Str, at: Int) {
   }
 
   if word != was { @is_article_switched = false }
+  if @typed.is_empty() or inserted == text { @is_line_begun = false }
 
   // A replacement is ready once the writer has typed one, and it no longer runs into the next word.
   // What a deletion leaves isn't one, even if it would fit.
@@ -89,6 +97,7 @@ fn retype(text: Str, inserted: Str, at: Int) {
 // Drops the typed word once one has been chosen for it from the tray, and goes on with the rest.
 pub fn skip_word() {
   @is_article_switched = false
+  @is_line_begun = true
   take_in(@rest_of_line)
 }
 

@@ -296,8 +296,16 @@ test "a typed full stop goes after the word that it was typed after" {
   tab = open_muted()
   tab.type(field, "I dance ")
   select(tab, 2)
-  tab.type(field, "sing...")
+  if each(false, true) { tab.type(field, "sing.") } else { tab.paste(field, "sing...") }
   expect board(tab) == "3how 1I 4sing. 1I 5dance"
+}
+
+test "a second one is typed into an empty field, so it goes where Full stop would" {
+  tab = open_muted()
+  tab.type(field, "I dance ")
+  select(tab, 2)
+  tab.type(field, "sing...")
+  expect board(tab) == "3how 1I 4sing. 1I 5dance."
 }
 
 test "a word of one's own is placed once it has a part of speech" {
