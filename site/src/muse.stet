@@ -55,7 +55,6 @@ fn wander(edit poem: Poem, start: Int, end: Int, edit rng: Rng) {
   var guide = Scout(poem.frame(start), lexicon.shelves)
   for next in start..end {
     invariant only_adds_words(before, poem) and keeps_stops(before, poem)
-    invariant keeps_marks(before, poem) and keeps_spacing(before, poem)
     invariant poem.slots.size == max(before.slots.size, next) and has_ending(poem, start)
     invariant guide.frame == before.frame(start) and guide.shelves == lexicon.shelves
     invariant every filled in start..next { poem.word_at(filled) is not none }

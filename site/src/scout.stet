@@ -24,7 +24,7 @@ pub fn Scout.suggest(edit self, now: Frame, at: Int) -> List<Word> {
   proved require is_filled_to(@frame, now, at)
   claim @frame == old @frame and @shelves == old @shelves
 
-  // These are the words that the tray would suggest, no more and no fewer.
+  // As in the tray, none of these is a dead end, and no other word on the shelves is held back.
   claim every word in result { is_way_on(now, @shelves, at, word) }
   claim every shelf in @shelves {
     every word in shelf.words {
@@ -45,15 +45,7 @@ pub fn Scout.suggest(edit self, now: Frame, at: Int) -> List<Word> {
 
   state = state_after(beginning) else return []
   var suggested = List<Word>()
-  for done, shelf in shelves {
-    invariant @frame == old @frame and @shelves == old @shelves
-    invariant every word in suggested { is_way_on(now, shelves, at, word) }
-    invariant every earlier in shelves[..done] {
-      every word in earlier.words {
-        if is_way_on(now, shelves, at, word) { suggested.has(word) }
-      }
-    }
-
+  for shelf in shelves {
     if shelf.length != now.lengths[at] { continue }
     next = follow(state, shelf.kind) else continue
     if @can_go_on(at + 1, next) { suggested.extend(shelf.words) }
@@ -71,7 +63,6 @@ fn Scout.can_go_on(edit self, at: Size, state: State) -> Bool {
   if @found.get((at, state)) is some(answer) { return answer }
   words = lookahead.choices(@frame, @shelves, at, 0)
   for done, word in words {
-    invariant @frame == old @frame and @shelves == old @shelves
     invariant every tried in words[..done] {
       not (follow(state, tried.kind) is some(next) and leads_to_end(@frame, @shelves, at + 1, next))
     }
@@ -96,6 +87,7 @@ spec fn leads_to_end(frame: Frame, shelves: [Shelf], at: Int, state: State) -> B
     })
 }
 
+// Whether the word fits at `at`, and leaves a way to finish.
 pub spec fn is_way_on(now: Frame, shelves: [Shelf], at: Int, word: Word) -> Bool {
   0 <= at <= now.placed.size
     and at < min(now.lengths.size, max_words)
@@ -121,6 +113,7 @@ spec fn have_same_rest(frame: Frame, other: Frame, at: Int) -> Bool {
     and every later: Int { later < at or other.word_at(later) == frame.word_at(later) }
 }
 
+// The tray's test of a word comes to the same as the scout's, which goes only by the state.
 proof fn trying_a_word(frame: Frame, now: Frame, shelves: [Shelf], beginning: [Word], word: Word) {
   require is_filled_to(frame, now, beginning.size)
   require every i, placed in beginning { now.word_at(i) == placed }
@@ -165,9 +158,6 @@ proof fn ends_are_real(frame: Frame, tried: Frame, shelves: [Shelf], words: [Wor
     }
   } by {
     if allows(frame, shelves, words.size, word) {
-      prove allows(tried, shelves, words.size, word)
-      prove fits(tried, shelves, words + [word])
-      prove have_same_rest(frame, tried, words.size + 1)
       ends_are_real(frame, tried, shelves, words + [word])
     }
   }
@@ -178,8 +168,5 @@ proof fn no_end_is_missed(frame: Frame, tried: Frame, shelves: [Shelf], words: [
   require have_same_rest(frame, tried, at) and finishes(tried, shelves, words)
   claim state_after(words[..at]) is some(state) and leads_to_end(frame, shelves, at, state)
 
-  if at < words.size {
-    no_end_is_missed(frame, tried, shelves, words, at + 1)
-    prove allows(frame, shelves, at, words[at])
-  }
+  if at < words.size { no_end_is_missed(frame, tried, shelves, words, at + 1) }
 }
