@@ -1,6 +1,6 @@
 import time
+import ./helpers { born_on, poem_of, word }
 import ./verdict
-import ./helpers { birthday, poem_of, word }
 
 fn advice_after(text: Str) -> Advice {
   poem = poem_of(text)
@@ -38,7 +38,7 @@ test "a full stop never strands a poem on pi" {
 }
 
 test "nor does it on an awkward birthday" {
-  source = birthday(each("2011-11-11", "2000-01-01", "2022-02-22", "2010-10-10", "1911-11-11"))
+  source = born_on([each("2011-11-11", "2000-01-01", "2022-02-22", "2010-10-10", "1911-11-11")])
   for start in 0..8 { expect can_begin_at(source, start) }
 }
 
@@ -58,7 +58,7 @@ test "after any edits, a suggestion never leads to a dead end" (
   born: time.Date?,
 ) {
   set_time_limit(120s)
-  var poem = Poem(if born is some(date) { birthday("{date}") } else { :pi })
+  var poem = Poem(if born is some(date) { born_on(["{date}"]) } else { :pi })
   for at in 0..4 { follow_advice(edit poem, poem.slots.size, at) }
   for step in edits {
     places = poem.slots.size + 1

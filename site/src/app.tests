@@ -1,7 +1,7 @@
 import test_tabs { BrowserTab, css, open_tab }
 import ./digits { Source, max_words }
-import ./helpers { birthday, poem_of_letters }
-import ./page_helpers { open_muted, open_on, select }
+import ./helpers { born_on, poem_of_letters }
+import ./page_helpers { field, open_muted, open_on, select }
 
 with test_tabs
 
@@ -26,8 +26,8 @@ test "the sound stays off once it's been turned off" {
 test "words that are placed together clack in one after another" {
   set_time_limit(120s)
   tab = open_tab("/")
-  tab.paste("Type a word", "I could ")
-  tab.type("Type a word", "hibernate ")
+  tab.paste(field, "I could ")
+  tab.type(field, "hibernate ")
   for (at, delay) in [(3, "0s"), (4, "0.16s"), (5, "0s")] {
     style = tab.attribute(css("#place-{at} .arriving"), "style") else ""
     expect style.contains("--delay: {delay}")
@@ -77,7 +77,7 @@ test "no key or button breaks the page, at either end of an empty, a short or a 
   set_time_limit(120s)
   (source, count, at) = each(
     (Source.pi, 0, 0),
-    (birthday("1990-04-12"), 0, 0),
+    (born_on(["1990-04-12"]), 0, 0),
     (Source.pi, 1, 0),
     (Source.pi, 2, 0),
     (Source.pi, 2, 2),
@@ -90,7 +90,7 @@ test "no key or button breaks the page, at either end of an empty, a short or a 
     if at < count and not tab.is_visible(css("#place-{at}.current")) { select(tab, at) }
     for _ in 0..3 {
       if field_keys.has(control) {
-        tab.press_in("Type a word", control)
+        tab.press_in(field, control)
       } else if tab.is_enabled(control) {
         tab.click(control)
       }
@@ -98,7 +98,7 @@ test "no key or button breaks the page, at either end of an empty, a short or a 
       expect_working(tab)
     }
 
-    tab.type("Type a word", "")
+    tab.type(field, "")
     while tab.is_enabled("Undo") { tab.click("Undo") }
   }
 }

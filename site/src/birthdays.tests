@@ -1,6 +1,8 @@
 import test_tabs { BrowserTab, css }
-import ./helpers { birthday, poem_of_letters }
-import ./page_helpers { board, copied, open_muted, open_on, open_on_birthday, select, use_text }
+import ./helpers { born_on, poem_of_letters }
+import ./page_helpers {
+  board, copied, field, open_muted, open_on, open_on_birthday, select, use_text,
+}
 
 with test_tabs
 
@@ -176,7 +178,7 @@ test "the form doesn't write over what another tab does while it's open" {
   if is_deleted {
     for button in ["My poems", "Delete I am", "Delete", "Close"] { second.click(button) }
   } else {
-    second.type("Type a word", "a ")
+    second.type(field, "a ")
   }
 
   if is_edited { first.type("Birthday 1", "1985-04-12") }
@@ -219,7 +221,7 @@ test "the form works by keyboard, and a date that's half cleared isn't left out"
 
 test "on a phone the form fits, even when it names most of a full poem" {
   set_time_limit(120s)
-  tab = open_on(poem_of_letters("m", 314, source: birthday("1990-04-12")))
+  tab = open_on(poem_of_letters("m", 314, source: born_on(["1990-04-12"])))
   tab.resize(390, 740)
   expect not tab.overflows_horizontally(css("html"))
   expect tab.bounding_box("Undo").y == tab.bounding_box("Redo").y

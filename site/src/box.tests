@@ -1,13 +1,13 @@
 import random
 import test_tabs { BrowserTab, css, wait }
 import ./page_helpers {
-  board, copied, crosses, open_muted, open_new, open_on_birthday, open_rows, select, use_text,
+  board, copied, crosses, field, open_muted, open_new, open_on_birthday, open_rows, select,
+  use_text,
 }
 
 with test_tabs
 
 const box = "Poem text"
-const field = "Type a word"
 const warning = "Cancel drops your changes."
 
 fn remark(tab: BrowserTab) -> Text { tab.texts(css("#box-remark"))[0] }

@@ -1,4 +1,4 @@
-import ./helpers { birthday, poem_of, word }
+import ./helpers { born_on, poem_of, word }
 import ./lexicon
 import ./verse
 
@@ -12,13 +12,13 @@ test "typing a word can change what the one before it meant, but choosing one ca
 }
 
 fn redated(poem: Poem, date: Str) -> Poem {
-  :birthdays(birthdays) = birthday(date) else panic("not birthdays")
+  :birthdays(birthdays) = born_on([date]) else panic("not birthdays")
   apply(poem, 0, :redate(birthdays))
 }
 
 test "new dates take out the words that don't fit, and move no other word, mark or break" {
   text = "I am here; a beautiful,\nenchanted!\n\nWatermelon\nI go"
-  poem = apply(Poem(birthday("1990-04-12")), 0, :rewrite(text))
+  poem = apply(Poem(born_on(["1990-04-12"])), 0, :rewrite(text))
   (date, expected) = each(
     ("1990-04-12", text),
     ("1980-04-12", "I am here; a beautiful,\n________!\n\nWatermelon\nI go"),
@@ -30,7 +30,7 @@ test "new dates take out the words that don't fit, and move no other word, mark 
     ("3333-03-03", ""),
   )
   changed = redated(poem, date)
-  expect changed.source == birthday(date) and verse.text(changed) == expected
+  expect changed.source == born_on([date]) and verse.text(changed) == expected
 }
 
 test "a poem on pi can't be given dates" {

@@ -2,7 +2,7 @@ import json
 import test_tabs { BrowserTab, TabStorageArea, css }
 import ./helpers { poem_of }
 import ./notebook { Notebook }
-import ./page_helpers { board, choose, notebook_text, open_muted, select }
+import ./page_helpers { board, choose, field, notebook_text, open_muted, open_new, select }
 
 with test_tabs
 
@@ -26,7 +26,7 @@ test "birthdays start a poem of their own, and the one on pi is kept" {
   tab.click("Start the poem")
   expect tab.texts(css(".digit"))[..16].join("") == "7251990103200472" and board(tab) == ""
 
-  tab.type("Type a word", "tonight we share a beautiful enchanted watermelon.")
+  tab.type(field, "tonight we share a beautiful enchanted watermelon.")
   expect board(tab) == "7tonight 2we 5share 1a 9beautiful 9enchanted 0watermelon."
   expect tab.texts(css(".colophon")) == ["7 words on the digits of 7/25/1990 & 10/3/2004"]
   expect tab.texts(css(".spiral-digit"))[..8].join("") == "72519901"
@@ -45,8 +45,7 @@ test "canceling the birthdays changes nothing" {
 }
 
 test "a reload comes back to the poem that was open" {
-  tab = open_muted()
-  tab.click("New poem")
+  tab = open_new()
   choose(tab, "now")
   tab.reload()
   expect board(tab) == "3now"
@@ -60,8 +59,7 @@ test "asking twice for a new poem makes just one" {
 }
 
 test "deleting the open poem asks first, and then opens another" {
-  tab = open_muted()
-  tab.click("New poem")
+  tab = open_new()
   choose(tab, "now")
   tab.click("My poems")
   tab.click("Delete Now")
@@ -91,7 +89,7 @@ test "two tabs can write different poems at once" {
 test "writing another poem in another tab doesn't move the cursor, or take away Undo" {
   (first, second) = (open_muted(), open_muted())
   second.click("New poem")
-  first.type("Type a word", "I could ")
+  first.type(field, "I could ")
   select(first, 2)
   choose(second, "now")
   expect first.is_enabled("Undo")
@@ -109,7 +107,7 @@ test "after deleting its poem, a tab isn't carried off to one that another tab b
 
 fn begin(tab: BrowserTab, text: Str) {
   tab.click("New poem")
-  tab.type("Type a word", "{text} ")
+  tab.type(field, "{text} ")
 }
 
 fn open(tab: BrowserTab, title: Str) {
@@ -136,7 +134,7 @@ test "nothing that's done to other poems in another tab changes what a tab shows
   }
 
   if each(false, true) {
-    first.type("Type a word", "a song ")
+    first.type(field, "a song ")
     first.click("Undo")
     select(first, 0)
   }
@@ -145,7 +143,7 @@ test "nothing that's done to other poems in another tab changes what a tab shows
   match each(Errand.all) {
     :begin => begin(second, "now")
     :open => open(second, "How I wish")
-    :write => second.type("Type a word", "a ")
+    :write => second.type(field, "a ")
     :delete => delete(second, "See")
   }
 
@@ -154,10 +152,10 @@ test "nothing that's done to other poems in another tab changes what a tab shows
 
 test "a tab that has missed another's words doesn't write over them" {
   tab = open_muted()
-  tab.type("Type a word", "I ")
+  tab.type(field, "I ")
   missed = notebook_text(poem_of("how I wish I could recollect pi"))
   tab.store(:unsent, "notebook", missed, is_heard: false)
-  tab.type("Type a word", "dance ")
+  tab.type(field, "dance ")
   expect board(tab) == "3how 1I 4wish 1I 5dance" and tab.screen().contains("both versions")
   tab.click("My poems")
   expect tab.texts(css(".open span")) == ["How I wish I dance", "How I wish I could recollect pi"]
@@ -165,7 +163,7 @@ test "a tab that has missed another's words doesn't write over them" {
 
 test "nor does it by Undo, or by putting its poem away" {
   tab = open_muted()
-  tab.type("Type a word", "I ")
+  tab.type(field, "I ")
   tab.store(:unsent, "notebook", notebook_text(poem_of("how I wish a comet")), is_heard: false)
   (button, newest) = each(("Undo", "How I wish"), ("New poem", "An empty poem"))
   tab.click(button)
@@ -175,9 +173,9 @@ test "nor does it by Undo, or by putting its poem away" {
 
 test "words outlast a browser that's killed" {
   tab = open_muted()
-  tab.type("Type a word", "I ")
+  tab.type(field, "I ")
   on_disk = tab.stored(:local, "notebook")
-  tab.type("Type a word", "could hibernate ")
+  tab.type(field, "could hibernate ")
 
   // What's in this area can go back to how it was a minute ago.
   tab.store(:local, "notebook", on_disk, is_heard: false)
@@ -210,7 +208,7 @@ test "the old copy lasts until the notebook is saved, and keeps no poem that's d
   tab.store(:local, "notebook", notebook_text(poem_of("now I sing.")))
   tab.reload()
   tab.set_storage_full(true)
-  tab.type("Type a word", "a ")
+  tab.type(field, "a ")
   tab.reload()
   expect board(tab) == "3now 1I 4sing." and is_stored(tab, "sing")
   tab.set_storage_full(false)
@@ -259,11 +257,11 @@ test "a tab whose save failed keeps its words when another moves the notebook" {
   first.reload()
   second = open_muted()
   first.set_storage_full(true)
-  first.type("Type a word", "a ")
+  first.type(field, "a ")
   first.set_storage_full(false)
   begin(second, "hum")
   expect second.stored(:local, "notebook") is none
-  first.type("Type a word", "comet ")
+  first.type(field, "comet ")
   first.reload()
   expect board(first) == "3now 1I 4sing. 1a 5comet" and titles(first) == ["Hum", "Now I sing."]
 }
@@ -271,7 +269,7 @@ test "a tab whose save failed keeps its words when another moves the notebook" {
 test "writing goes on when the browser can't save" {
   tab = open_muted()
   tab.set_storage_full(true)
-  tab.type("Type a word", "a comet ")
+  tab.type(field, "a comet ")
   expect board(tab) == "3how 1I 4wish 1a 5comet"
 }
 
@@ -279,7 +277,7 @@ test "My poems says that poems are saved only while they are" {
   tab = open_muted()
   for (is_full, text) in [(true, "a"), (true, "comet"), (false, "hesitated")] {
     tab.set_storage_full(is_full)
-    tab.type("Type a word", "{text} ")
+    tab.type(field, "{text} ")
     if tab.is_visible("Dismiss") { tab.click("Dismiss") }
     tab.click("My poems")
     expect tab.has_text(css("dialog"), "Poems are saved") == not is_full
@@ -300,11 +298,11 @@ test "once there's room, a tab whose save failed saves again, and keeps what ano
   is_begun_early = each(true, false)
   if is_begun_early { second.click("New poem") }
   first.set_storage_full(true)
-  first.type("Type a word", "I ")
+  first.type(field, "I ")
   first.set_storage_full(false)
   if not is_begun_early { second.click("New poem") }
-  second.type("Type a word", "now ")
-  first.type("Type a word", "could ")
+  second.type(field, "now ")
+  first.type(field, "could ")
   expect says_saved(first) and first.is_enabled("Undo")
   first.reload()
   expect titles(first) == ["Now", "How I wish I could"]
@@ -333,14 +331,14 @@ test "whatever two tabs do around a failed save, the next change saves the work 
   begin(first, "hum")
 
   first.set_storage_full(true)
-  if unsaved is :write | :write_and_go { first.type("Type a word", "a ") }
+  if unsaved is :write | :write_and_go { first.type(field, "a ") }
   if unsaved is :begin | :write_and_go { begin(first, "may") }
   if unsaved is :delete { delete(first, "See") }
   first.set_storage_full(false)
 
   if meanwhile is :write_same { open(second, "Hum") }
   match meanwhile {
-    :write_other | :write_same => second.type("Type a word", "I ")
+    :write_other | :write_same => second.type(field, "I ")
     :begin => begin(second, "now")
     :delete => delete(second, "Hum")
   }
@@ -372,7 +370,7 @@ test "two tabs whose saves have both failed both save again" {
   begin(second, "now")
   first.set_storage_full(false)
   for tab in [first, second, first] {
-    tab.type("Type a word", if board(tab).size < 5 { "I " } else { "sing " })
+    tab.type(field, if board(tab).size < 5 { "I " } else { "sing " })
   }
 
   expect not second.screen().contains("both versions")
@@ -383,10 +381,10 @@ test "two tabs whose saves have both failed both save again" {
 test "a tab that saves again says so if it has parted from another's version" {
   (first, second) = (open_muted(), open_muted())
   first.set_storage_full(true)
-  first.type("Type a word", "I ")
+  first.type(field, "I ")
   first.set_storage_full(false)
-  second.type("Type a word", "a ")
-  first.type("Type a word", "could ")
+  second.type(field, "a ")
+  first.type(field, "could ")
   expect first.screen().contains("both versions")
   expect titles(second) == ["How I wish I could", "How I wish a"]
 }
@@ -395,9 +393,9 @@ test "a tab that has undone all that it couldn't save catches up with the other"
   (first, second) = (open_muted(), open_muted())
   choose(second, "a")
   first.set_storage_full(true)
-  first.type("Type a word", "cloud ")
+  first.type(field, "cloud ")
   first.set_storage_full(false)
-  second.type("Type a word", "comet ")
+  second.type(field, "comet ")
   first.click("Undo")
   expect board(first) == board(second) and says_saved(first)
   expect titles(first) == ["How I wish a comet"]
@@ -407,7 +405,7 @@ test "each new poem leaves all the earlier ones as they were" {
   tab = open_muted()
   for text in ["now", "may", "see", "hum"] {
     tab.click("New poem")
-    tab.type("Type a word", "{text} ")
+    tab.type(field, "{text} ")
   }
 
   tab.reload()
@@ -491,7 +489,7 @@ test "whatever is damaged, each poem is either listed or can be downloaded, afte
 test "when another tab deletes the open poem, Undo can't write it over the next one" {
   (first, second) = (open_muted(), open_muted())
   first.click("New poem")
-  first.type("Type a word", "now I ")
+  first.type(field, "now I ")
   second.click("My poems")
   second.click("Delete Now I")
   second.click("Delete")

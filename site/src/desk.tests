@@ -2,11 +2,9 @@
 import random { Rng }
 import test_tabs { BrowserTab, css }
 import ./helpers { is_grammatical }
-import ./page_helpers { open_muted, select }
+import ./page_helpers { field, open_muted, open_on_birthday, select }
 
 with test_tabs
-
-const field = "Type a word"
 
 // Two words for each length. Several have more than one meaning, so that they get reread.
 const spellings = [
@@ -364,14 +362,9 @@ test "the page agrees with a plain row of words" {
   set_time_limit(120s)
   (session, is_on_birthday) = (each(1..=4), each(false, true))
   var rng = random.new(2 * session + if is_on_birthday { 1 } else { 0 })
-  tab = open_muted()
+  tab = if is_on_birthday { open_on_birthday("2004-05-23", "Day first") } else { open_muted() }
   var model = model_of("how i wish")
-  if is_on_birthday {
-    tab.click("Birthdays")
-    tab.type("Birthday 1", "2004-05-23")
-    tab.click("Start the poem")
-    model = Model { name: "23.5.2004", places: [], cursor: 0 }
-  }
+  if is_on_birthday { model = Model { name: "23.5.2004", places: [], cursor: 0 } }
 
   // This gives the steps some words to disturb.
   take_step(tab, edit model, :surprise)

@@ -1,9 +1,7 @@
+import ./helpers { born_on }
+
 fn first_digits(source: Source, count: Int) -> Text {
   List.filled_by(count, at => "{source.digit(at)}").join("")
-}
-
-fn born(dates: [Str], order: DateOrder) -> Source {
-  of_birthdays(dates.filter_map(date => Date.parse(date)), order) else panic("no dates")
 }
 
 // This is Rabinowitz and Wagon's spigot, which gives four digits a round.
@@ -33,13 +31,13 @@ test "pi's first zero asks for ten letters" {
 }
 
 test "a birthday is read in the chosen order, and goes round again" {
-  expect first_digits(born(["1990-07-25"], :day_first), 9) == "257199025"
-  expect first_digits(born(["1990-07-25"], :month_first), 9) == "725199072"
-  expect first_digits(born(["1990-07-25"], :year_first), 9) == "199007251"
+  expect first_digits(born_on(["1990-07-25"], order: :day_first), 9) == "257199025"
+  expect first_digits(born_on(["1990-07-25"], order: :month_first), 9) == "725199072"
+  expect first_digits(born_on(["1990-07-25"], order: :year_first), 9) == "199007251"
 }
 
 test "several birthdays follow each other" {
-  source = born(["1990-07-25", "2004-10-03"], :day_first)
+  source = born_on(["1990-07-25", "2004-10-03"], order: :day_first)
   expect first_digits(source, 16) == "2571990310200425"
   expect source.label() == "25.7.1990 & 3.10.2004"
 }
@@ -86,6 +84,6 @@ test "any birthdays read back as the dates and the order that they were made fro
 test "so do twins, early years, and dates whose digits are the same" {
   order = each(DateOrder.all)
   dates = ["1990-12-01", "1990-02-11", "1990-04-04", "1990-04-04", "0090-01-02", "2000-02-29"]
-  (found, found_order) = entered(born(dates, order))
+  (found, found_order) = entered(born_on(dates, order: order))
   expect found.map(date => "{date}").join(" ") == dates.join(" ") and found_order == order
 }

@@ -52,7 +52,7 @@ test "a surprise finishes the sentence, and is undone in one step" {
   choose(tab, "a")
   tab.click("Surprise me")
   expect board(tab).starts_with("3how 1I 4wish 1a 5") and board(tab).ends_with(".")
-  expect tab.count(css(".place.stuck")) == 0
+  expect crosses(tab) == 0
   tab.click("Undo")
   expect board(tab) == "3how 1I 4wish 1a"
 }

@@ -1,5 +1,5 @@
 import time { Date }
-import ./digits { Source }
+import ./digits { Birthdays, DateOrder, Digit, Source }
 import ./grammar { State }
 import ./lexicon
 import ./poem { Poem }
@@ -29,8 +29,15 @@ pub fn poem_of_letters(letters: Str, count: Int, source: Source = :pi) -> Poem {
   written
 }
 
-pub fn birthday(date: Str) -> Source {
-  digits.of_birthdays([Date.parse(date) else panic("not a date")], :day_first) else panic("no date")
+// The digits of dates such as "1990-04-12".
+pub fn born_on(dates: [Str], order: DateOrder = :day_first) -> Source {
+  digits.of_birthdays(dates.map(date => Date.parse(date) else panic("not a date")), order)
+    else panic("no dates")
+}
+
+// Digits that needn't be those of any date. `dates` is only what the sheet calls them.
+pub fn repeating(round: List<Digit>, dates: List<Text> = []) -> Source {
+  Source.birthdays(Birthdays { dates, digits: round })
 }
 
 // Tries every reading of each word.

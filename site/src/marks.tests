@@ -1,9 +1,7 @@
 import test_tabs { BrowserTab, css }
-import ./page_helpers { choose, copied, crosses, open_muted, open_new, select }
+import ./page_helpers { choose, copied, crosses, field, open_muted, open_new, select }
 
 with test_tabs
-
-const field = "Type a word"
 
 test "a typed semicolon ends a sentence but not its line, and stays when its word is swapped" {
   tab = open_new()

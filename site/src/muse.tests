@@ -1,15 +1,15 @@
 import time
 import ./advice
 import ./digits { Source }
-import ./helpers { birthday, poem_of, word }
 import ./grammar
+import ./helpers { born_on, poem_of, word }
 
 test "the muse can fill the sheet with whole sentences" {
   set_time_limit(120s)
 
   // The second has four 1s as its last digits, and no sentence ends in a one-letter word.
   (source, longest) =
-    each((Source.pi, 314), (birthday("2011-11-11"), 310), (birthday("2000-10-20"), 314))
+    each((Source.pi, 314), (born_on(["2011-11-11"]), 310), (born_on(["2000-10-20"]), 314))
   var poem = Poem(source)
   var rng = random.new(1)
   while verdict.judge(poem, poem.slots.size) is not :no_room {
@@ -62,7 +62,7 @@ test "it draws just as it would from the tray's suggestions, whichever places ar
   born: time.Date?,
 ) {
   set_time_limit(120s)
-  var poem = Poem(if born is some(date) { birthday("{date}") } else { :pi })
+  var poem = Poem(if born is some(date) { born_on(["{date}"]) } else { :pi })
   var rng = random.new(seed)
   for _ in 0..2 { finish_sentence(edit poem, poem.slots.size, edit rng) }
   if seed % 2 == 0 { poem.toggle_stop(poem.slots.size - 1) }

@@ -1,4 +1,4 @@
-import ./helpers { birthday, poem_of }
+import ./helpers { born_on, poem_of }
 import ./page_helpers { notebook_text }
 import ./verse
 
@@ -20,17 +20,16 @@ test "a deleted poem's id isn't used again, since another tab may still have it 
 test "a notebook that's saved reads back as it was" {
   var notebook = read_saved("not a notebook")
   first = notebook.add(poem_of("how I wish."))
-  _ = notebook.add(poem_of("go. rivers", source: birthday("1990-06-02")))
+  _ = notebook.add(poem_of("go. rivers", source: born_on(["1990-06-02"])))
   notebook.remove(notebook.add(Poem(:pi)))
   notebook.bookmark(first)
   expect read_saved(json.encode(notebook)) == notebook
 }
 
 test "a word of place that was saved with the tag of a word of time is read as a word of place" {
-  poem = poem_of(
-    "I am here. I sometimes disappear. everywhere. I go soon.",
-    source: birthday("1990-04-12"),
-  )
+  poem = poem_of("I am here. I sometimes disappear. everywhere. I go soon.", source: born_on([
+    "1990-04-12",
+  ]))
   text = notebook_text(poem)
   expect text.contains(`"location"`)
   expect read_saved(text.replace(`"location"`, `"setting"`)).leaves == [Leaf { id: 0, poem }]

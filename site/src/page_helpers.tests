@@ -1,12 +1,22 @@
 import json
 import test_tabs { BrowserTab, css }
+import ./digits { Digit }
+import ./helpers { repeating }
 import ./notebook { Notebook }
 import ./poem { Poem }
+
+pub const field = "Type a word"
 
 // The simulated browser has no sound, so a test that makes any moves to Chromium, which is slower.
 pub fn open_muted() -> BrowserTab {
   tab = test_tabs.open_tab("/")
   if tab.is_visible("Turn sound off") { tab.click("Turn sound off") }
+  tab
+}
+
+pub fn open_new() -> BrowserTab {
+  tab = open_muted()
+  tab.click("New poem")
   tab
 }
 
@@ -23,6 +33,8 @@ pub fn open_on(poem: Poem) -> BrowserTab {
   tab.store(:unsent, "notebook", notebook_text(poem))
   tab
 }
+
+pub fn open_on_digits(round: List<Digit>) -> BrowserTab { open_on(Poem(repeating(round))) }
 
 // Begins a poem on a date such as "1990-04-12".
 pub fn open_on_birthday(date: Str, order: Str) -> BrowserTab {
@@ -61,12 +73,6 @@ pub fn select(tab: BrowserTab, at: Int) { tab.click(css("#place-{at} button")) }
 pub fn copied(tab: BrowserTab) -> Text {
   tab.click("Copy text")
   tab.copied() else panic("nothing was copied")
-}
-
-pub fn open_new() -> BrowserTab {
-  tab = open_muted()
-  tab.click("New poem")
-  tab
 }
 
 pub fn use_text(tab: BrowserTab, text: Str) {

@@ -1,9 +1,8 @@
 import test_tabs { css }
-import ./page_helpers { board, crosses, open_muted, open_on_birthday, select }
+import ./page_helpers { board, crosses, field, open_muted, open_on_birthday, select }
 
 with test_tabs
 
-const field = "Type a word"
 const kind = "Kind of word"
 
 test "picking a word shows its kind, and the crosses and the tray go by a change to it" {

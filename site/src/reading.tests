@@ -1,4 +1,5 @@
-import ./digits { Birthdays, Digit, Source }
+import ./digits { Digit }
+import ./helpers { repeating }
 import ./verdict { Verdict, judge }
 import ./words { Tag }
 
@@ -6,7 +7,7 @@ import ./words { Tag }
 fn unread(text: Str) -> Poem {
   parts = text.replace(".", "").words().list()
   digits = parts.filter_map(part => Digit.of(part.size % 10)) + [5, 5, 5, 5]
-  var poem = Poem(Source.birthdays(Birthdays { dates: [], digits }))
+  var poem = Poem(repeating(digits))
   for at, part in parts {
     expect poem.place(at, first_reading(Letters.of(part.replace("_", "x")) else panic("a word")))
   }

@@ -1,6 +1,5 @@
 import ./changes
-import ./digits { Birthdays, Source }
-import ./helpers { poem_of, word }
+import ./helpers { poem_of, repeating, word }
 import ./verdict
 
 fn guesses(poem: Poem) -> List<Text> {
@@ -36,7 +35,7 @@ test "blocks carry on the box's last line, and no break is left after the last w
 }
 
 test "a word from the box keeps its capitals when it's reread" {
-  poem = rewritten(Poem(fours), "HOPE")
+  poem = rewritten(Poem(repeating([4])), "HOPE")
   carried_on = changes.apply(poem, 1, :type_in(word("sang")))
   expect poem.word_at(0)?.kind.tag is some(:verb(_, _))
   expect carried_on.word_at(0)?.kind.tag is some(:mass) and verse.text(carried_on) == "HOPE sang"
@@ -69,8 +68,6 @@ type Spelling = alas | wish | hope | zinc | gap
 type Ending = nothing | comma | semicolon | colon | period | exclamation | question
 type Space = one | many | line | stanza | wide_stanza
 
-const fours = Source.birthdays(Birthdays { dates: [], digits: [4] })
-
 // The text as it's typed, and as it should come back.
 fn texts(places: [(Spelling, Ending, Space)]) -> (Text, Text) {
   var typed = "\n ", tidy = "", up_to_last_word = ""
@@ -93,7 +90,7 @@ test "any text comes back as it was written, over any other, and then changes no
 ) {
   set_time_limit(120s)
   (typed, tidy) = texts(places)
-  before = rewritten(Poem(fours), texts(earlier).0)
+  before = rewritten(Poem(repeating([4])), texts(earlier).0)
   poem = rewritten(before, typed)
   if tidy.words().list().size > 314 {
     expect poem == before
@@ -109,7 +106,7 @@ test "no new sentence is left with a cross that another reading would spare it" 
   places: [(Spelling, Ending, Space); 12],
 ) {
   set_time_limit(120s)
-  poem = rewritten(Poem(fours), texts(places).0)
+  poem = rewritten(Poem(repeating([4])), texts(places).0)
   for at in 0..poem.slots.size {
     if poem.sentence_start(at) != at { continue }
     var again = copy poem

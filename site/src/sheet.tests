@@ -1,8 +1,10 @@
 import test_tabs { BrowserTab, css }
-import ./digits { Birthdays, Source }
-import ./helpers { poem_of_letters }
+import ./digits { Source }
+import ./helpers { born_on, poem_of_letters, repeating }
 import ./marks { Mark }
-import ./page_helpers { copied, open_muted, open_new, open_on, select, use_text }
+import ./page_helpers {
+  copied, field, open_muted, open_new, open_on, open_on_birthday, select, use_text,
+}
 import ./poem { Poem }
 import ./rewriting { rewritten }
 
@@ -10,7 +12,7 @@ with test_tabs
 
 test "the spiral has each word on its own digit's arc, even after a gap" {
   tab = open_muted()
-  tab.type("Type a word", "I could hibernate. we ")
+  tab.type(field, "I could hibernate. we ")
   select(tab, 2)
   tab.click("Take out")
   expect tab.texts(css("#spiral [href]")) == ["How", "I", "I", "could", "hibernate!", "We"]
@@ -22,9 +24,8 @@ test "the spiral has each word on its own digit's arc, even after a gap" {
 
 test "the poem can be copied as text" {
   tab = open_muted()
-  tab.type("Type a word", ". I dance.")
-  tab.click("Copy text")
-  expect tab.copied() == "How I wish!\nI dance."
+  tab.type(field, ". I dance.")
+  expect copied(tab) == "How I wish!\nI dance."
 }
 
 test "the spiral can be saved as a picture" {
@@ -58,10 +59,7 @@ fn rough_length(path: Str) -> F64 {
 }
 
 test "an arc grows with its digit, and a zero's has room for ten letters" {
-  tab = open_muted()
-  tab.click("Birthdays")
-  tab.type("Birthday 1", "1990-07-25")
-  tab.click("Start the poem")
+  tab = open_on_birthday("1990-07-25", "Day first")
   [one, nine, zero] = [17, 18, 20].map(
     at => rough_length(tab.attribute(css("#arc-{at}"), "d") else "")
   ) else panic("three arcs")
@@ -91,7 +89,7 @@ fn is_drawn_whole(tab: BrowserTab, at: Int) -> Bool {
 
 test "a name in capitals keeps all its letters on the spiral" {
   tab = open_muted()
-  tab.type("Type a word", "a comet. MOHAMMADI")
+  tab.type(field, "a comet. MOHAMMADI")
   tab.press_in("MOHAMMADI as a name, like Venus", "enter")
   expect tab.texts(css("[href='#arc-5']")) == ["MOHAMMADI"]
   expect is_drawn_whole(tab, 5)
@@ -103,7 +101,7 @@ test "every letter fits on an arc of every length, with a mark or without" {
   alphabet = "abcdefghijklmnopqrstuvwxyz"
   letters = each(alphabet, alphabet.upper_ascii())
   mark = each(none, some(Mark.full_stop), some(Mark.question))
-  every_digit = Source.birthdays(Birthdays { dates: [], digits: [1, 2, 3, 4, 5, 6, 7, 8, 9, 0] })
+  every_digit = repeating([1, 2, 3, 4, 5, 6, 7, 8, 9, 0])
   var poem = poem_of_letters(letters, 260, source: every_digit)
   for at in 0..260 { poem.set_mark(at, mark) }
 
@@ -115,6 +113,9 @@ test "every letter fits on an arc of every length, with a mark or without" {
 // What Chromium's own margins leave of a sheet, in pixels.
 const letter_paper = (739, 979)
 const a4_paper = (718, 1047)
+
+// Every word has ten letters, so no poem takes more room.
+const all_zeros = repeating([0], dates: ["2000-01-01"])
 
 fn expect_one_sheet(poem: Poem, paper: (Int, Int)) { expect_printed(open_on(poem), paper) }
 
@@ -132,8 +133,8 @@ fn expect_printed(tab: BrowserTab, paper: (Int, Int), share: F64 = 0.5) {
 
 test "a full poem on a birthday with many zeros is printed on one sheet" {
   set_time_limit(120s)
-  born = Source.birthdays(Birthdays { dates: ["2000-09-09"], digits: [2, 0, 0, 0, 0, 9, 0, 9] })
-  expect_one_sheet(poem_of_letters("no", 314, source: born), letter_paper)
+  source = born_on(["2000-09-09"], order: :year_first)
+  expect_one_sheet(poem_of_letters("no", 314, source: source), letter_paper)
 }
 
 // The type changes size after 50 words or 6 lines, and a gap takes as much room as a word.
@@ -141,8 +142,7 @@ test "a poem of any shape is printed on one sheet" {
   set_time_limit(120s)
   (count, sentence, has_gaps) =
     each((50, 9, false), (51, 9, false), (314, 1, false), (314, 314, false), (314, 314, true))
-  zeros = Source.birthdays(Birthdays { dates: ["2000-01-01"], digits: [0] })
-  var poem = poem_of_letters("no", count, source: zeros)
+  var poem = poem_of_letters("no", count, source: all_zeros)
   for at in 0..count - 1 {
     if (at + 1) % sentence == 0 { poem.toggle_stop(at) }
     if has_gaps { poem.lift(at) }
@@ -167,8 +167,6 @@ test "the verse shows the writer's lines and stanzas, and the picture their mark
   tab.set_printing(each(false, true))
   expect line_steps(tab)[1] > line_steps(tab)[0] + 8.0
 }
-
-const all_zeros = Source.birthdays(Birthdays { dates: ["2000-01-01"], digits: [0] })
 
 // The words are shared out evenly among the lines.
 fn text_of(word: Str, words: Int, rows: Int, line_end: Str) -> Text {

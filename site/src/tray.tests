@@ -1,9 +1,7 @@
 import test_tabs { BrowserTab, css }
-import ./digits { Birthdays, Source }
 import ./page_helpers {
-  board, choose, crosses, open_muted, open_on, open_on_birthday, open_rows, select,
+  board, choose, crosses, field, open_muted, open_on_birthday, open_on_digits, open_rows, select,
 }
-import ./poem { Poem }
 
 with test_tabs
 
@@ -22,7 +20,7 @@ test "a dead end is set apart, and shows where it gets stuck" {
   expect tab.texts(css(".choice.block")).has("how")
     and not tab.texts(css(".choice.block")).has("the")
   tab.hover(css(".choice", text: "how"))
-  expect tab.count(css(".place.stuck")) == 0
+  expect crosses(tab) == 0
   tab.hover(css(".dead-end", text: "the"))
   expect tab.attribute(css(".place.stuck"), "id") == "place-1"
 }
@@ -55,18 +53,18 @@ test "a plain sentence with be gets no cross" {
     ("3237-01-01", "she is old friends.", 1),
   )
   tab = open_on_birthday(date, "Year first")
-  tab.type("Type a word", sentence)
+  tab.type(field, sentence)
   expect tab.count(css(".board .block")) == 4 and crosses(tab) == expected
 }
 
 test "a word of place is suggested after be, and a word of time is a dead end" {
   tab = open_on_birthday("1990-04-12", "Day first")
-  tab.type("Type a word", "I am ")
+  tab.type(field, "I am ")
   open_rows(tab)
   offered = tab.texts(css(".choice.block"))
   expect offered.has("here") and not offered.has("soon")
   (text, expected) = each(("here", 0), ("soon", 1))
-  tab.type("Type a word", "{text}.")
+  tab.type(field, "{text}.")
   expect board(tab) == "1I 2am 4{text}." and crosses(tab) == expected
 }
 
@@ -76,7 +74,7 @@ const after_an_article: List<Text> = ["a noun, like river", "an adjective, like 
 
 test "the writer can say that it's an honour" {
   tab = open_muted()
-  tab.type("Type a word", "I could recollect an honour ")
+  tab.type(field, "I could recollect an honour ")
   expect tab.is_visible("a honour") and good_uses(tab) == []
   tab.click("Switch to “an”")
   expect tab.is_visible("an honour") and good_uses(tab) == after_an_article
@@ -90,17 +88,12 @@ test "the writer can say that it's an honour" {
 
 test "and that it's a unison" {
   tab = open_muted()
-  tab.type("Type a word", "I could recollect an unison ")
+  tab.type(field, "I could recollect an unison ")
   expect tab.is_visible("an unison") and good_uses(tab) == after_an_article
   for (button, shown, good) in [("a", "a unison", 0), ("an", "an unison", 2)] {
     tab.press_in("Switch to “{button}”", "enter")
     expect tab.is_visible(shown) and good_uses(tab).size == good
   }
-}
-
-// An empty poem with room for "a zephyr sleeps" and "a zephyr candle vanishes".
-fn open_for(article: Str) -> BrowserTab {
-  open_on(Poem(Source.birthdays(Birthdays { dates: [], digits: [article.size, 6, 6, 8] })))
 }
 
 fn say_article(tab: BrowserTab, article: Str, text: Str) {
@@ -112,8 +105,10 @@ test "however a word is spelled, the tray and the crosses go by the article that
   set_time_limit(120s)
   (text, said, written) = (each("zephyr", "octave"), each("a", "an"), each("a", "an"))
   (hint, ending) = each((after_an_article[0], "sleeps."), (after_an_article[1], "candle vanishes."))
-  tab = open_for(written)
-  tab.paste("Type a word", "{written} {text} {ending}")
+
+  // These digits have room for "a zephyr sleeps" and "a zephyr candle vanishes".
+  tab = open_on_digits([written.size, 6, 6, 8])
+  tab.paste(field, "{written} {text} {ending}")
   say_article(tab, said, text)
   expect good_uses(tab) == if said == written { after_an_article } else { [] }
   tab.press_in("{text} as {hint}", "enter")
@@ -131,33 +126,33 @@ test "however a word is spelled, the tray and the crosses go by the article that
 }
 
 test "a word of the list keeps its writer's article too, whatever is typed after it" {
-  tab = open_for("a")
-  tab.type("Type a word", "a anchor")
+  tab = open_on_digits([1, 6, 6, 8])
+  tab.type(field, "a anchor")
   say_article(tab, "a", "anchor")
-  tab.press_in(each("anchor as a noun, like river", "Type a word"), "enter")
-  tab.type("Type a word", "sleeps.")
+  tab.press_in(each("anchor as a noun, like river", field), "enter")
+  tab.type(field, "sleeps.")
   expect board(tab) == "1a 6anchor 6sleeps." and crosses(tab) == 0
 }
 
 test "an answer lasts while its word is in the field, and doesn't carry over to the next" {
-  tab = open_for("a")
-  tab.type("Type a word", "a octave")
+  tab = open_on_digits([1, 6, 6, 8])
+  tab.type(field, "a octave")
   say_article(tab, "a", "octave")
-  tab.press_in("Type a word", "enter")
+  tab.press_in(field, "enter")
   expect tab.is_visible("a octave")
   match each("retyped", "cleared", "placed") {
-    "retyped" => tab.type("Type a word", "oboist")
+    "retyped" => tab.type(field, "oboist")
     "cleared" => tab.press("escape")
     else => tab.press_in("octave as an adjective, like quiet", "enter")
   }
 
-  tab.type("Type a word", "octave")
+  tab.type(field, "octave")
   expect tab.is_visible("an octave")
 }
 
 test "nor to the same word again in a pasted line" {
-  tab = open_for("a")
-  tab.paste("Type a word", "a octave octave ")
+  tab = open_on_digits([1, 6, 6, 8])
+  tab.paste(field, "a octave octave ")
   say_article(tab, "a", "octave")
   tab.press_in("octave as an adjective, like quiet", "enter")
   expect board(tab) == "1a 6octave" and tab.is_visible("an octave")

@@ -1,21 +1,18 @@
 import random
 import test_tabs { BrowserTab, css }
-import ./digits { Birthdays, Digit, Source }
 import ./helpers { poem_of_letters }
 import ./page_helpers {
-  board, choose, copied, crosses, open_muted, open_new, open_on, open_on_birthday, select,
+  board, choose, copied, crosses, field, open_muted, open_new, open_on, open_on_birthday,
+  open_on_digits, select,
 }
-import ./poem { Poem }
 
 with test_tabs
-
-const field = "Type a word"
 
 test "a whole line can be typed or pasted" {
   tab = open_muted()
   tab.type(field, "i COULD recollect pi, easily today. ")
   expect board(tab) == "3how 1I 4wish 1I 5could 9recollect 2pi 6easily 5today."
-  expect tab.value(field) == "" and tab.count(css(".place.stuck")) == 0
+  expect tab.value(field) == "" and crosses(tab) == 0
 }
 
 test "a word of the wrong length bounces off, and holds back the words after it" {
@@ -73,10 +70,6 @@ test "the rest of the line also waits when the space goes with the refused word"
     tab.press("enter")
     expect board(tab) == "3how 1I 4wish 1a 5could" and tab.value(field) == ""
   }
-}
-
-fn open_on_digits(digits: List<Digit>) -> BrowserTab {
-  open_on(Poem(Source.birthdays(Birthdays { dates: [], digits })))
 }
 
 // Every digit is a 4, so nothing but the field keeps a word from slipping.
@@ -324,13 +317,13 @@ test "a typed word takes the meaning that the rest of its sentence needs" {
     field,
     "I could recollect pi. follow. dream the {each("river vanished", "quiet universe hesitated")}.",
   )
-  expect tab.value(field) == "" and tab.count(css(".place.stuck")) == 0
+  expect tab.value(field) == "" and crosses(tab) == 0
 }
 
 test "a full stop can change a word's meaning too" {
   tab = open_muted()
   tab.type(field, "I could recollect pi. tigers adore her.")
-  expect board(tab).ends_with("5adore 3her.") and tab.count(css(".place.stuck")) == 0
+  expect board(tab).ends_with("5adore 3her.") and crosses(tab) == 0
 }
 
 test "the last word fills the sheet, and one more is held back" {
