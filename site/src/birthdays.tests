@@ -1,7 +1,8 @@
 import test_tabs { BrowserTab, css }
 import ./helpers { born_on, poem_of_letters }
 import ./page_helpers {
-  board, copied, field, open_muted, open_on, open_on_birthday, select, use_text,
+  board, colophons, copied, delete, field, open, open_muted, open_on, open_on_birthday, select,
+  use_text,
 }
 
 with test_tabs
@@ -30,15 +31,37 @@ fn expect_on(tab: BrowserTab, digits: Str, dates: Str) {
   expect tab.texts(css(".colophon"))[0].cut_text(" on the digits of ").1 == dates
 }
 
-// The line under each title in *My poems*.
-fn listed(tab: BrowserTab) -> List<Text> {
-  tab.click("My poems")
-  shown = tab.texts(css(".open small"))
-  tab.click("Close")
-  shown
+fn outcome(tab: BrowserTab) -> Text { tab.texts(css(".outcome p")).join(" | ") }
+
+test "birthdays start a poem of their own, and the one on pi is kept" {
+  tab = open_muted()
+  tab.click("Birthdays")
+  expect tab.is_disabled("Start the poem")
+  tab.type("Birthday 1", "1990-07-25")
+  tab.click("Add someone else")
+  tab.type("Birthday 2", "2004-10-03")
+  tab.click("Add someone else")
+  tab.type("How you write dates", "Month first")
+  expect tab.texts(css(".round b")).join("") == "72519901032004"
+  tab.click("Start the poem")
+  expect tab.texts(css(".digit"))[..16].join("") == "7251990103200472" and board(tab) == ""
+
+  tab.type(field, "tonight we share a beautiful enchanted watermelon.")
+  expect board(tab) == "7tonight 2we 5share 1a 9beautiful 9enchanted 0watermelon."
+  expect tab.texts(css(".colophon")) == ["7 words on the digits of 7/25/1990 & 10/3/2004"]
+  expect tab.texts(css(".spiral-digit"))[..8].join("") == "72519901"
+
+  open(tab, "How I wish")
+  expect board(tab) == "3how 1I 4wish" and tab.is_disabled("Undo")
 }
 
-fn outcome(tab: BrowserTab) -> Text { tab.texts(css(".outcome p")).join(" | ") }
+test "canceling the birthdays changes nothing" {
+  tab = open_muted()
+  tab.click("Birthdays")
+  tab.type("Birthday 1", "1990-07-25")
+  tab.click("Cancel")
+  expect board(tab) == "3how 1I 4wish"
+}
 
 test "a corrected year changes the open poem's digits, and is saved" {
   tab = open_with("I am\nhere!")
@@ -54,7 +77,7 @@ test "a corrected year changes the open poem's digits, and is saved" {
     expect tab.texts(css(".verse p")) == ["I am", "here!"]
     expect_on(tab, "1241985124", "12.4.1985")
     expect tab.texts(css(".colophon")) == ["3 words on the digits of 12.4.1985"]
-    expect listed(tab) == ["3 words on the digits of 12.4.1985", "3 words on the digits of π"]
+    expect colophons(tab) == ["3 words on the digits of 12.4.1985", "3 words on the digits of π"]
     tab.reload()
   }
 
@@ -163,7 +186,7 @@ test "Birthdays still starts a separate poem, and changing its dates leaves the 
   tab.type("Birthday 1", "1990-04-12")
   tab.click("Start the poem")
   change_date(tab, "1985-04-12")
-  expect listed(tab) == [
+  expect colophons(tab) == [
     "0 words on the digits of 12.4.1985",
     "3 words on the digits of 12.4.1990",
     "3 words on the digits of π",
@@ -175,18 +198,14 @@ test "the form doesn't write over what another tab does while it's open" {
   (first, second) = (open_with("I am\nhere!"), open_muted())
   first.click("Change dates")
   (is_deleted, is_edited) = (each(false, true), each(false, true))
-  if is_deleted {
-    for button in ["My poems", "Delete I am", "Delete", "Close"] { second.click(button) }
-  } else {
-    second.type(field, "a ")
-  }
+  if is_deleted { delete(second, "I am") } else { second.type(field, "a ") }
 
   if is_edited { first.type("Birthday 1", "1985-04-12") }
   first.click(accept)
   var expected: List<Text> = ["3 words on the digits of π"]
   if not is_deleted { expected.insert(0, "4 words on the digits of 12.4.1990") }
   if is_edited { expected.insert(0, "3 words on the digits of 12.4.1985") }
-  expect listed(first) == expected
+  expect colophons(first) == expected
 }
 
 test "Undo's keys leave the poem alone while the form is open" {
@@ -196,7 +215,7 @@ test "Undo's keys leave the poem alone while the form is open" {
   tab.press_in(each("Birthday 1", way, "Cancel"), "ctrl+z")
   expect board(tab) == "1I 2am 4here."
   tab.click(accept)
-  expect listed(tab) == ["3 words on the digits of 12.4.1985", "3 words on the digits of π"]
+  expect colophons(tab) == ["3 words on the digits of 12.4.1985", "3 words on the digits of π"]
 }
 
 test "the form works by keyboard, and a date that's half cleared isn't left out" {

@@ -1,8 +1,8 @@
 import random
 import test_tabs { BrowserTab, css, wait }
 import ./page_helpers {
-  board, copied, crosses, field, open_muted, open_new, open_on_birthday, open_rows, select,
-  use_text,
+  board, copied, crosses, delete, field, open_muted, open_new, open_on_birthday, open_rows, select,
+  titles, use_text,
 }
 
 with test_tabs
@@ -238,17 +238,12 @@ test "the box doesn't write over what another tab does while it's open" {
   first.type(field, "now ")
   first.click("Edit as text")
   (is_deleted, is_edited) = (each(false, true), each(false, true))
-  if is_deleted {
-    for button in ["My poems", "Delete Now", "Delete", "Close"] { second.click(button) }
-  } else {
-    second.type(field, "a ")
-  }
+  if is_deleted { delete(second, "Now") } else { second.type(field, "a ") }
 
   if is_edited { first.type(box, "Now I sing") }
   first.click("Use this text")
   var expected: List<Text> = ["How I wish"]
   if not is_deleted { expected.insert(0, "Now a") }
   if is_edited { expected.insert(0, "Now I sing") }
-  first.click("My poems")
-  expect first.texts(css(".open span")) == expected
+  expect titles(first) == expected
 }

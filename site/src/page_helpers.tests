@@ -80,3 +80,33 @@ pub fn use_text(tab: BrowserTab, text: Str) {
   tab.type("Poem text", text)
   tab.click("Use this text")
 }
+
+// Begins a poem on pi with these words.
+pub fn begin(tab: BrowserTab, text: Str) {
+  tab.click("New poem")
+  tab.type(field, "{text} ")
+}
+
+pub fn open(tab: BrowserTab, title: Str) {
+  tab.click("My poems")
+  tab.click(css(".open", showing: title))
+}
+
+pub fn delete(tab: BrowserTab, title: Str) {
+  tab.click("My poems")
+  tab.click("Delete {title}")
+  tab.click("Delete")
+  tab.click("Close")
+}
+
+// The two lines that *My poems* has for each poem, with the newest first.
+pub fn titles(tab: BrowserTab) -> List<Text> { read_my_poems(tab, css(".open span")) }
+
+pub fn colophons(tab: BrowserTab) -> List<Text> { read_my_poems(tab, css(".open small")) }
+
+fn read_my_poems(tab: BrowserTab, target: Str) -> List<Text> {
+  tab.click("My poems")
+  shown = tab.texts(target)
+  tab.click("Close")
+  shown
+}
