@@ -37,7 +37,7 @@ test "a full stop never strands a poem on pi" {
   for start in 0..max_words { expect can_begin_at(:pi, start) }
 }
 
-test "nor does it on an awkward birthday" {
+test "a full stop never strands a poem on an awkward birthday" {
   source = born_on([each("2011-11-11", "2000-01-01", "2022-02-22", "2010-10-10", "1911-11-11")])
   for start in 0..8 { expect can_begin_at(source, start) }
 }

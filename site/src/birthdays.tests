@@ -114,7 +114,7 @@ test "someone can be added and left out again, but one date is needed" {
   expect tab.is_disabled(accept) and outcome(tab) == "At least one date is needed."
 }
 
-test "canceling changes nothing, and nor does using the dates as they were" {
+test "canceling Change dates changes nothing, and nor does using the dates as they were" {
   tab = open_with("I am\nhere!")
   tab.reload()
   select(tab, 1)

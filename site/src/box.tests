@@ -158,7 +158,7 @@ test "an unlisted word is guessed, until its writer says what it is" {
   expect crosses(tab) == 1 and guessed(tab) == [] and copied(tab) == "Now I find a zebra."
 }
 
-test "a guess is also cleared by a change of article, or by agreeing with it" {
+test "a guess is cleared by a change of article, or by agreeing with it" {
   tab = open_new()
   use_text(tab, "Now I seek a Zebra.")
   select(tab, 4)

@@ -81,7 +81,7 @@ test "any birthdays read back as the dates and the order that they were made fro
   expect entered(of_birthdays(dates, order) else panic("there's a date")) == (dates, order)
 }
 
-test "so do twins, early years, and dates whose digits are the same" {
+test "the birthdays of twins, of early years and with the same digits read back as they were made" {
   order = each(DateOrder.all)
   dates = ["1990-12-01", "1990-02-11", "1990-04-04", "1990-04-04", "0090-01-02", "2000-02-29"]
   (found, found_order) = entered(born_on(dates, order: order))

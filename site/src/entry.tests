@@ -1,5 +1,5 @@
 // Each line has the field after an edit to "moon could fly ", and what that edit put in.
-test "the word that replaces a refused one" {
+test "the replacement for a refused word leaves out the words that were waiting after it" {
   for (after, inserted, expected) in [
     ("moo could fly ", "", "moo"),
     (" could fly ", "", ""),

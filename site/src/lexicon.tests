@@ -81,7 +81,7 @@ test "a sentence goes on after a word of place as it does after an adjective" {
   expect among(places, "I am _ {each("softly", "rain", "tonight outside")}") == ""
 }
 
-test "anywhere else, a word of place goes where a word of time does" {
+test "except after be, a word of place goes where a word of time does" {
   both = "{places} {times}"
   expect among(both, each("_ I sing", "I sing softly _", "I am quiet _")) == both
   expect among(both, each("I _ sing", "I sing _ softly", "I sing tonight _")) == ""

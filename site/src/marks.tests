@@ -14,7 +14,7 @@ test "a typed semicolon ends a sentence but not its line, and stays when its wor
   expect tab.texts(css("#spiral [href]")) == ["Now", "I", "rest;", "a", "comet", "dissolves?"]
 }
 
-test "each mark of the word field, and what Full stop then does to it" {
+test "each typed mark is written as it should be, and Full stop then replaces or removes it" {
   set_time_limit(120s)
   (key, text, is_end) = each(
     (",", "Now I rest, a comet dissolves", false),

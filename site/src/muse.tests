@@ -22,7 +22,7 @@ test "the muse can fill the sheet with whole sentences" {
   expect poem.word_count() == longest
 }
 
-test "in an earlier sentence it fills the gaps and nothing else" (seed: u8) {
+test "in an earlier sentence the muse fills the gaps and nothing else" (seed: u8) {
   original = poem_of("how I wish I could hibernate. we")
   var poem = copy original, rng = random.new(seed)
   poem.lift(4)
@@ -56,7 +56,7 @@ fn finish_slowly(take poem: Poem, at: Int, edit rng: Rng) -> Poem {
   verdict.with_ending(poem, start, rng.below(1000))
 }
 
-test "it draws just as it would from the tray's suggestions, whichever places are gaps" (
+test "the muse draws just as it would from the tray's suggestions, whichever places are gaps" (
   seed: u16,
   gaps: [Bool; 14],
   born: time.Date?,

@@ -38,7 +38,7 @@ test "a whole reading comes before one that could only be finished" {
   expect judge(read("I adore her"), 0) == :whole
 }
 
-test "or else so that it can be finished, and its gaps stay gaps" {
+test "a sentence that can't be whole is read so that it can be finished, and its gaps stay gaps" {
   expect judge(read("I gallop toward"), 0) == :unfinished
   poem = read("we _____ gallop toward her.")
   expect judge(poem, 0) == :unfinished and poem.word_at(1) is none and poem.slots.size == 5

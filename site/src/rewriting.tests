@@ -13,7 +13,7 @@ test "the page adds no capital, comma, exclamation mark or line to text from the
   expect verse.text(rewritten(poem_of("yes I wish."), text)) == text
 }
 
-test "nor does it when the text is edited with blocks" {
+test "editing text from the box with blocks adds no capital, comma, exclamation mark or line to it" {
   var poem = rewritten(Poem(:pi), "How I sing, a\ncomet")
   for (at, change, text) in [
     (2, changes.Change.choose(word("alas")), "How I alas, a\ncomet"),

@@ -100,7 +100,7 @@ test "a tab that has missed another's words doesn't write over them" {
   expect titles(tab) == ["How I wish I dance", "How I wish I could recollect pi"]
 }
 
-test "nor does it by Undo, or by putting its poem away" {
+test "a tab that has missed another's words doesn't write over them by Undo or by New poem" {
   tab = open_muted()
   tab.type(field, "I ")
   tab.store(:unsent, "notebook", notebook_text(poem_of("how I wish a comet")), is_heard: false)

@@ -86,7 +86,7 @@ test "the writer can say that it's an honour" {
   expect crosses(tab) == 0 and tab.texts(css(".choice.block")).has("an")
 }
 
-test "and that it's a unison" {
+test "the writer can say that it's a unison, and switch back" {
   tab = open_muted()
   tab.type(field, "I could recollect an unison ")
   expect tab.is_visible("an unison") and good_uses(tab) == after_an_article
@@ -125,7 +125,7 @@ test "however a word is spelled, the tray and the crosses go by the article that
   expect tab.texts(css(".choice.block")).has(written) == (said == written)
 }
 
-test "a word of the list keeps its writer's article too, whatever is typed after it" {
+test "a word of the list keeps its writer's article, whatever is typed after it" {
   tab = open_on_digits([1, 6, 6, 8])
   tab.type(field, "a anchor")
   say_article(tab, "a", "anchor")
@@ -134,7 +134,7 @@ test "a word of the list keeps its writer's article too, whatever is typed after
   expect board(tab) == "1a 6anchor 6sleeps." and crosses(tab) == 0
 }
 
-test "an answer lasts while its word is in the field, and doesn't carry over to the next" {
+test "a switch of article lasts while its word is in the field, and doesn't carry over to the next" {
   tab = open_on_digits([1, 6, 6, 8])
   tab.type(field, "a octave")
   say_article(tab, "a", "octave")
@@ -150,7 +150,7 @@ test "an answer lasts while its word is in the field, and doesn't carry over to 
   expect tab.is_visible("an octave")
 }
 
-test "nor to the same word again in a pasted line" {
+test "a switch of article doesn't carry over to the same word again in a pasted line" {
   tab = open_on_digits([1, 6, 6, 8])
   tab.paste(field, "a octave octave ")
   say_article(tab, "a", "octave")

@@ -56,7 +56,7 @@ fn put_caret(tab: BrowserTab, at: Int) {
   for _ in 0..at { tab.press("right") }
 }
 
-test "the rest of the line also waits when the space goes with the refused word" {
+test "the rest of the line waits when the space goes with the refused word" {
   tab = open_muted()
   tab.paste(field, "a moon could ")
   (selected, presses) = each((5, 1), (0, 5))
@@ -170,13 +170,13 @@ test "a refused word that's been shortened to fit is placed by Enter, or by a sp
   expect copied(tab) == "How I wish I could calculate pi!" and tab.value(field) == ""
 }
 
-test "it can also be rubbed out altogether" {
+test "a refused word that's been shortened to fit can be rubbed out without being placed" {
   tab = open_on_shortened_word()
   for _ in 0..4 { tab.press("backspace") }
   expect board(tab) == "3how 1I" and tab.value(field) == " I could calculate pi. "
 }
 
-test "typing further along the line doesn't place it" {
+test "typing further along the line doesn't place a refused word that's been shortened to fit" {
   tab = open_on_shortened_word()
   tab.press("end")
   press_keys(tab, "softly ")
@@ -198,7 +198,7 @@ test "no deleting or cutting in the field changes the poem" {
   }
 }
 
-test "the line waits while its later words are edited too" {
+test "a line goes on waiting while its later words are edited" {
   tab = open_on_digits([4])
   tab.paste(field, "ox grain cats ")
   rub_out(tab, each(3, 4, 9), each(Rubbing.forward, :at_once))
@@ -236,7 +236,7 @@ test "a refused word can be replaced after Enter has trimmed it" {
   expect board(tab) == "3how 1I 4wish 1a"
 }
 
-test "only letters count" {
+test "a typed word with anything but the letters A to Z is refused" {
   tab = open_muted()
   tab.type(field, "I {each("can't", "café", "12345")} ")
   expect board(tab) == "3how 1I 4wish 1I"
@@ -293,7 +293,7 @@ test "a typed full stop goes after the word that it was typed after" {
   expect board(tab) == "3how 1I 4sing. 1I 5dance"
 }
 
-test "a second one is typed into an empty field, so it goes where Full stop would" {
+test "the second of two full stops that are typed in a row goes where Full stop would" {
   tab = open_muted()
   tab.type(field, "I dance ")
   select(tab, 2)
@@ -320,7 +320,7 @@ test "a typed word takes the meaning that the rest of its sentence needs" {
   expect tab.value(field) == "" and crosses(tab) == 0
 }
 
-test "a full stop can change a word's meaning too" {
+test "a typed full stop can change the meaning of the word before it" {
   tab = open_muted()
   tab.type(field, "I could recollect pi. tigers adore her.")
   expect board(tab).ends_with("5adore 3her.") and crosses(tab) == 0
