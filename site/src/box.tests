@@ -63,6 +63,17 @@ test "each word is shown with its digit, and the text can't be used while one do
   expect tab.texts(css(".choice.block")).has("could")
 }
 
+test "the box says when the sheet is full, and counts the words past the first that's too many" {
+  set_time_limit(120s)
+  tab = open_muted()
+  tab.click("Edit as text")
+  tab.type(box, "{"_ ".repeat(313)}sky")
+  expect remark(tab) == "That's the last digit that fits on the sheet."
+  tab.paste(box, " a b c d")
+  expect remark(tab) == "Word 315 is one too many. A poem has 314 places."
+  expect tab.texts(css(".tally"))[0].ends_with("and 3 more") and tab.is_disabled("Use this text")
+}
+
 test "deleting a word shows the rest on their new digits, and canceling changes nothing" {
   tab = open_muted()
   tab.type(field, "I could recollect pi easily today.")

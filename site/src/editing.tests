@@ -1,5 +1,7 @@
 import test_tabs { css }
-import ./page_helpers { board, choose, crosses, open_muted, select, use_text }
+import ./page_helpers {
+  board, choose, copied, crosses, field, open_muted, select, status, use_text,
+}
 
 with test_tabs
 
@@ -47,6 +49,16 @@ test "the poem can be emptied, and each edit undone and redone" {
   expect board(tab) == "3how" and tab.attribute(css(".current"), "id") == "place-1"
 }
 
+test "Ctrl+Shift+Z redoes one step, and a new word then drops the rest" {
+  tab = open_muted()
+  tab.type(field, "a comet ")
+  for _ in 0..2 { tab.click("Undo") }
+  tab.press_in("Full stop", "ctrl+shift+z")
+  expect copied(tab) == "How I wish a" and tab.is_enabled("Redo")
+  tab.type(field, "cloud ")
+  expect copied(tab) == "How I wish a cloud" and tab.is_disabled("Redo")
+}
+
 test "a surprise finishes the sentence, and is undone in one step" {
   tab = open_muted()
   choose(tab, "a")
@@ -80,12 +92,11 @@ test "a surprise's blocks slide in, unless there are more than ten" {
 
 test "the status line follows the cursor and the sentence" {
   tab = open_muted()
-  line = css(".status-line")
-  expect tab.texts(line) == ["Next: 1 letter. That's a sentence. Give it a full stop, or carry on."]
+  expect status(tab) == "Next: 1 letter. That's a sentence. Give it a full stop, or carry on."
   select(tab, 0)
-  expect tab.texts(line) == ["Swap “how”: 3 letters. The other words stay on their digits."]
+  expect status(tab) == "Swap “how”: 3 letters. The other words stay on their digits."
   tab.click("Take out")
-  expect tab.texts(line) == ["Fill the gap: 3 letters. This sentence can still be finished."]
+  expect status(tab) == "Fill the gap: 3 letters. This sentence can still be finished."
 }
 
 test "when nothing can follow a sentence, the tray offers to end it" {

@@ -59,6 +59,17 @@ test "a mark stays with a gap, unless no word comes after it" {
   expect copied(tab) == "Now, I sing a comet"
 }
 
+test "a mark that's typed alone goes on the picked word, which Backspace then takes out" {
+  tab = open_muted()
+  tab.type(field, "I could calculate pi ")
+  select(tab, 2)
+  tab.type(field, ",")
+  expect copied(tab) == "How I wish, I could calculate pi"
+  expect tab.texts(css(".current .block")) == ["wish"]
+  tab.press_in(field, "backspace")
+  expect copied(tab) == "How I ____, I could calculate pi"
+}
+
 // Leaves "could" picked in "How I wish I could calculate pi".
 fn open_for_swap() -> BrowserTab {
   tab = open_muted()

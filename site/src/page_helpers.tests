@@ -48,6 +48,8 @@ pub fn open_on_birthday(date: Str, order: Str) -> BrowserTab {
 
 pub fn crosses(tab: BrowserTab) -> Int { tab.count(css(".place.stuck")) }
 
+pub fn status(tab: BrowserTab) -> Text { tab.texts(css(".status-line")).join("\n") }
+
 // Each place up to the last word, as its digit and then its word, as in "3how 1 4wish."
 pub fn board(tab: BrowserTab) -> Text {
   places = tab.texts(css(".place")).map(text => text.replace(" ", ""))

@@ -22,6 +22,14 @@ test "the spiral has each word on its own digit's arc, even after a gap" {
   expect tab.texts(css(".colophon")) == ["6 words on the digits of π"]
 }
 
+test "a poem can't be printed, saved as a picture or copied until it has words" {
+  tab = open_new()
+  buttons = ["Print", "Save SVG", "Copy text"]
+  expect buttons.all(button => tab.is_disabled(button))
+  tab.type(field, "How I wish I could ")
+  expect buttons.all(button => tab.is_enabled(button))
+}
+
 test "the poem can be copied as text" {
   tab = open_muted()
   tab.type(field, ". I dance.")

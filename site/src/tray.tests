@@ -1,6 +1,7 @@
 import test_tabs { BrowserTab, css }
 import ./page_helpers {
-  board, choose, crosses, field, open_muted, open_on_birthday, open_on_digits, open_rows, select,
+  board, choose, copied, crosses, field, open_muted, open_new, open_on_birthday, open_on_digits,
+  open_rows, select, status,
 }
 
 with test_tabs
@@ -32,9 +33,28 @@ test "a dead end can be taken anyway, and a full stop gets out of it" {
   expect tab.has_text(css(".status-line"), "Dead end: the grammar can't get past word 2.")
   expect tab.count(css(".choice.block")) == 0
   tab.click("Full stop")
-  expect tab.texts(css(".status-line")) == ["Next: 1 letter. A new sentence begins here."]
+  expect status(tab) == "Next: 1 letter. A new sentence begins here."
   expect tab.texts(css(".choice.block")) == ["I", "O"]
   expect tab.attribute(css(".place.stuck"), "id") == "place-0"
+}
+
+test "on digits that no sentence fits, every word is a dead end, and one can still be typed" {
+  tab = open_on_birthday("1111-11-11", "Day first")
+  expect status(tab)
+    == "Next: 1 letter. No sentence fits on the digits that are left, so this is a good place to end."
+  expect tab.is_disabled("Surprise me") and tab.count(css(".choice.block")) == 0
+  expect tab.texts(css(".dead-end")) == ["a", "I", "O"]
+  tab.type(field, "I ")
+  expect board(tab) == "1I" and crosses(tab) == 1
+}
+
+test "the tray shows its tips until the poem has six words" {
+  tab = open_new()
+  expect tab.is_visible(css(".tips"))
+  tab.type(field, "How I wish I could ")
+  expect tab.is_visible(css(".tips"))
+  tab.type(field, "calculate ")
+  expect not tab.is_visible(css(".tips"))
 }
 
 test "a row opens to show as many more words as it said" {
@@ -71,6 +91,15 @@ test "a word of place is suggested after be, and a word of time is a dead end" {
 fn good_uses(tab: BrowserTab) -> List<Text> { tab.texts(css(".use:has(.block) small")) }
 
 const after_an_article: List<Text> = ["a noun, like river", "an adjective, like quiet"]
+
+test "a listed word that's a dead end can be taken as another kind" {
+  tab = open_muted()
+  tab.type(field, "a climb")
+  expect tab.is_visible("As it's listed, “climb” is a dead end. Do you mean it another way?")
+  expect good_uses(tab) == after_an_article
+  tab.press_in("climb as a noun, like river", "enter")
+  expect copied(tab) == "How I wish a climb" and crosses(tab) == 0
+}
 
 test "the writer can say that it's an honour" {
   tab = open_muted()

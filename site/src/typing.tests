@@ -3,7 +3,7 @@ import test_tabs { BrowserTab, css }
 import ./helpers { poem_of_letters }
 import ./page_helpers {
   board, choose, copied, crosses, field, open_muted, open_new, open_on, open_on_birthday,
-  open_on_digits, select,
+  open_on_digits, select, status,
 }
 
 with test_tabs
@@ -19,8 +19,28 @@ test "a word of the wrong length bounces off, and holds back the words after it"
   tab = open_muted()
   tab.type(field, "a moon could ")
   expect board(tab) == "3how 1I 4wish 1a" and tab.value(field) == "moon could "
-  expect tab.texts(css(".status-line"))
-    == ["Next: 5 letters. “moon” has 4 letters, so it doesn't fit here."]
+  expect status(tab) == "Next: 5 letters. “moon” has 4 letters, so it doesn't fit here."
+}
+
+test "Escape drops a waiting line, and typing then carries on from the last word that was placed" {
+  tab = open_muted()
+  tab.paste(field, "a moon could ")
+  tab.press_in(field, "escape")
+  expect tab.value(field) == "" and board(tab) == "3how 1I 4wish 1a"
+  expect status(tab) == "Next: 5 letters. This sentence can still be finished."
+  tab.type(field, "comet ")
+  expect copied(tab) == "How I wish a comet"
+}
+
+test "a word that's still being typed gets no complaint until it's too long" {
+  tab = open_muted()
+  tab.type(field, "a zq")
+  expect tab.texts(css(".tray .note"))
+    == ["No suggestion begins like that. Any word of the right length can be typed in."]
+  expect status(tab) == "Next: 5 letters. This sentence can still be finished."
+  tab.type(field, "zqzqzq")
+  expect status(tab) == "Next: 5 letters. “zqzqzq” has 6 letters, so it doesn't fit here."
+  expect copied(tab) == "How I wish a"
 }
 
 test "rubbing out a refused word doesn't let the next one slip onto its digit" {
