@@ -2,7 +2,6 @@
 import ./digits { max_words }
 import ./kinds
 import ./lexicon
-import ./marks { Mark }
 import ./poem { Poem }
 import ./verdict { can_suggest, has_ending }
 import ./words { Letters, Tag, Word }
@@ -79,52 +78,4 @@ pub fn better_meaning(poem: Poem, at: Int) -> Word? {
   lexicon.look_up(word.text)
     .map(meaning => Word { ..word, kind: meaning.kind })
     .first_where(other => not verdict.is_dead_end(copy poem, at, other))
-}
-
-const separators = ascii_set(" ,;:.!?")
-
-// The word that's typed before a space or a punctuation mark, and what's left after that.
-pub data Piece { text: Text, mark: Mark?, rest: Text }
-
-// Returns none while the first word is still being typed.
-pub fn first_piece(typed: Str) -> Piece? {
-  end = try typed.bytes.find_in(separators)
-  Piece { text: typed[..end], mark: marks.typed(typed[end]), rest: typed[end + 1..] }
-}
-
-pub fn first_word(typed: Str) -> Text { first_piece(typed)?.text else typed }
-
-expect first_piece("moon") is none
-expect first_piece("moon. a") == Piece { text: "moon", mark: :full_stop, rest: " a" }
-
-// The field held `before`, which began with a refused word, and an edit has made it `after`. This
-// gives what now stands in that word's place. The words that came after it are never part of that,
-// even once there's no mark left between them.
-pub fn replacement(refused: Str, before: Str, after: Str, inserted: Str) -> Text {
-  require before.starts_with(refused)
-
-  later = before.bytes.skip(refused.size, separators)
-  end = if after.ends_with(before[later..]) {
-    after.size - (before.size - later)
-  } else if inserted.is_empty() {
-    min(later, shared_start(before, after))
-  } else if after.starts_with(before[..later]) and inserted != after {
-    later
-  } else {
-    // The writer has typed over both the refused word and the next one.
-    after.size
-  }
-
-  first_word(after.first_bytes(end))
-}
-
-// Whether `after` is `before` with at most one stretch taken out of it.
-pub fn only_deletes(before: [u8], after: [u8]) -> Bool {
-  after.size <= before.size and before.ends_with(after[shared_start(before, after)..])
-}
-
-fn shared_start(first: [u8], second: [u8]) -> Int {
-  var count = 0
-  while count < min(first.size, second.size) and first[count] == second[count] { count += 1 }
-  count
 }
