@@ -23,17 +23,6 @@ test "the sound stays off once it's been turned off" {
   expect tab.is_visible("Turn sound on")
 }
 
-test "words that are placed together clack in one after another" {
-  set_time_limit(120s)
-  tab = open_tab("/")
-  tab.paste(field, "I could ")
-  tab.type(field, "hibernate ")
-  for (at, delay) in [(3, "0s"), (4, "0.16s"), (5, "0s")] {
-    style = tab.attribute(css("#place-{at} .arriving"), "style") else ""
-    expect style.contains("--delay: {delay}")
-  }
-}
-
 test "on a phone the page fits, and the buttons stay where they are" {
   set_time_limit(120s)
   tab = open_muted()

@@ -2,6 +2,7 @@
 import icons { Icon }
 import ./desk
 import ./digits { max_words }
+import ./sliding
 import ./sound
 import ./words { Word }
 
@@ -53,12 +54,12 @@ view Place(at: Int) {
 }
 
 view Block(at: Int, word: Word) {
-  var turn = desk.arriving.find(at)
+  var turn = sliding.arriving.find(at)
 
   <button
     class="plain block"
     class.arriving={@turn is not none}
-    class.struck={desk.latest == at + 1}
+    class.struck={sliding.struck == at}
     style.--paint={word.part().paint}
     style.--delay="{F64(@turn else 0) * sound.time_between_blocks}s"
     aria-label="Word {at + 1}: {word.text}"

@@ -9,12 +9,9 @@ import ./lexicon
 import ./marks { Mark }
 import ./notebook { Leaf, Notebook }
 import ./poem { Poem }
-import ./sound
+import ./sliding
 import ./verdict
 import ./words { Kind, Word }
-
-// This many blocks slide in within two seconds.
-const most_sliding = 10
 
 // Earlier releases kept the notebook here. It stands in until the first save, and is then removed.
 live left_by_earlier_release = storage.slot("notebook", Notebook(), from_text: read_notebook)
@@ -48,11 +45,9 @@ var picked: Size? = none
 // The word in the tray that has the pointer or the focus.
 var considered: Word? = none
 
-// Where the latest word was placed, until the cursor is moved.
-pub var latest: Int? = none
-
-// The places whose blocks are sliding in together, in the order that they arrive.
-pub var arriving: List<Int> = []
+// Where a word has just been placed, until the cursor is moved. By then the cursor has gone on, so
+// this is where a mark that was typed with that word goes.
+var just_placed: Int? = none
 
 // This gives each visit its own order of words in the tray.
 pub var seed = Random.below(1_000_000)
@@ -110,7 +105,8 @@ pub fn pick(at: Int) {
 fn move_to(slot: Int?) {
   @picked = slot
   @considered = none
-  @latest = none
+  @just_placed = none
+  sliding.settle()
 }
 
 pub fn place(word: Word) { put(word, :choose(word)) }
@@ -122,7 +118,8 @@ fn put(word: Word, change: Change) {
   commit(at, change)
   if @draft.word_at(at) != word { return }
   move_to(@draft.gap_after(at))
-  @latest = at
+  @just_placed = at
+  sliding.strike(at - 1)
 }
 
 pub fn give_kind(kind: Kind) { commit(@cursor, :give_kind(kind)) }
@@ -144,7 +141,7 @@ pub fn toggle_stop() { commit(@selected, :toggle_stop) }
 
 pub fn mark_selected(mark: Mark) { commit(@selected, :punctuate(mark)) }
 
-pub fn mark_latest(mark: Mark) { commit(@latest else @selected, :punctuate(mark)) }
+pub fn mark_just_placed(mark: Mark) { commit(@just_placed else @selected, :punctuate(mark)) }
 
 pub fn use_text(seen: Leaf, text: Str) {
   if @leaf != seen and changes.apply(seen.poem, 0, :rewrite(text)) == seen.poem { return }
@@ -176,28 +173,8 @@ fn commit(at: Int, change: Change) {
   changed = changes.apply(@draft, at, change)
   if changed == @draft { return }
   @history.record(@draft)
-
-  // The blocks of a whole text, or of a long surprise, would take up to a minute to slide in.
-  is_instant = change is :rewrite(_)
-    or (change is :surprise(_) and changed.word_count() - @draft.word_count() > most_sliding)
-  for other, slot in changed.slots {
-    if is_instant { break }
-
-    // A word that has only been reread doesn't slide in again.
-    is_new = @draft.word_at(other) is none or (other == at and change is :choose(_) | :type_in(_))
-    if is_new and slot.word != @draft.word_at(other) { slide_in(other) }
-  }
-
+  sliding.show_change(@draft, changed, at, change)
   save(changed)
-}
-
-action slide_in(at: Int) {
-  restart if running
-
-  sound.clack(@draft.source.letters(at), @arriving.size)
-  @arriving.push(at)
-  await next_draw()
-  @arriving.clear()
 }
 
 fn save(poem: Poem) {

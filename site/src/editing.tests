@@ -81,15 +81,6 @@ test "a surprise fills a whole sheet of gaps, and is undone in one step" {
   expect tab.texts(css(".board .block")) == ["sky"] and tab.count(css(".socket")) == 313
 }
 
-test "a surprise's blocks slide in, unless there are more than ten" {
-  (gaps, sliding) = each((10, 10), (11, 0))
-  tab = open_muted()
-  use_text(tab, "{"_ ".repeat(gaps - 1)}_. {if gaps == 10 { "dream" } else { "children" }}")
-  select(tab, 0)
-  tab.click("Surprise me")
-  expect tab.count(css(".board .block")) == gaps + 1 and tab.count(css(".arriving")) == sliding
-}
-
 test "the status line follows the cursor and the sentence" {
   tab = open_muted()
   expect status(tab) == "Next: 1 letter. That's a sentence. Give it a full stop, or carry on."

@@ -56,7 +56,7 @@ fn take_in() {
 }
 
 fn put_mark(mark: Mark) {
-  if @typed.is_begun { desk.mark_latest(mark) } else { desk.mark_selected(mark) }
+  if @typed.is_begun { desk.mark_just_placed(mark) } else { desk.mark_selected(mark) }
 }
 
 fn retype(text: Str, event: TextEvent) {
