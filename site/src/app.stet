@@ -10,6 +10,7 @@ import ./controls { Controls }
 import ./desk
 import ./notebook
 import ./picked { PickedWord }
+import ./saving
 import ./sheet { Sheet }
 import ./sound
 import ./status { Status }
@@ -27,7 +28,7 @@ claim never uses Storage.set except [
   desk.begin_poem,
   desk.open_poem,
   desk.delete_poem,
-  desk.remove_old_copies,
+  saving.remove_old_copies,
   sound.toggle,
 ]
 

@@ -6,7 +6,7 @@ import ./manuscript { Place }
 import ./verse
 
 pub view TextBox(on.close) {
-  var seen = desk.leaf
+  var seen = desk.poems.leaf
   live opened_with = verse.text(@seen.poem)
   var text = @opened_with
   live is_changed = @text != @opened_with

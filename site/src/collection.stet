@@ -20,7 +20,7 @@ pub view Collection() {
     <Icon name={icons.book_open}/>"My poems"
   </button>
   if desk.draft.source is :birthdays(_) {
-    <button class="ghost" on.click={@redating = desk.leaf}>
+    <button class="ghost" on.click={@redating = desk.poems.leaf}>
       <Icon name={icons.calendar}/>"Change dates"
     </button>
   }
@@ -38,19 +38,19 @@ view PoemList(on.close) {
   <dialog.Dialog aria-label="Saved poems" on.close={on.close()}>
     <div class="stack">
       <h2>"My poems"</h2>
-      if desk.has_unsaved_changes {
+      if desk.poems.has_unsaved_changes {
         <p>"Your latest changes couldn't be saved. Copy the text before you leave this page."</p>
       } else {
         <p class="muted">"Poems are saved in this browser as you write them."</p>
       }
       <ul class="list" tabindex="-1">
-        for leaf in desk.leaves.reversed() {
+        for leaf in desk.poems.leaves.reversed() {
           <PoemRow leaf={leaf} on.open={on.close()}/>
         }
       </ul>
-      if not desk.unread.is_empty() {
+      if not desk.poems.unread.is_empty() {
         <p>"Some of what was saved couldn't be read, and has been set aside."</p>
-        <button on.click={Files.download(File([desk.unread.join("\n")], "unread-poems.txt"))}>
+        <button on.click={Files.download(File([desk.poems.unread.join("\n")], "unread-poems.txt"))}>
           <Icon name={icons.download}/>"Download it"
         </button>
       }

@@ -1,5 +1,4 @@
-// The poem that's being written, and the place in it where the next word goes.
-import storage
+// The cursor in the poem that's being written, and the edits that are made there.
 import extra/undo
 import widgets/toasts
 import ./advice { Advice }
@@ -7,34 +6,15 @@ import ./changes { Change }
 import ./digits { Birthdays, Source, max_words }
 import ./lexicon
 import ./marks { Mark }
-import ./notebook { Leaf, Notebook }
+import ./notebook { Leaf }
 import ./poem { Poem }
+import ./saving
 import ./sliding
 import ./verdict
 import ./words { Kind, Word }
 
-// Earlier releases kept the notebook here. It stands in until the first save, and is then removed.
-live left_by_earlier_release = storage.slot("notebook", Notebook(), from_text: read_notebook)
-
-// Unlike `:local`, this area outlasts a browser that's killed.
-live saved = storage.slot(
-  "notebook",
-  @left_by_earlier_release.value,
-  from_text: read_notebook,
-  area: :unsent,
-  on.outside_change: turn_to(@leaf.id),
-)
-
-pub live leaves = @saved.value.leaves
-pub live unread = @saved.value.unread
-pub live has_unsaved_changes = @saved.has_failed
-
-// What was stored when the latest save failed, which tells this tab's changes from another's.
-var stored_at_failure: Notebook? = none
-
-// The open poem, as this tab last read or wrote it.
-pub var leaf: Leaf = @saved.value.open_at(@saved.value.last_used)
-pub live draft = @leaf.poem
+pub live poems = saving.saved_poems(on.turn: start_afresh())
+pub live draft = @poems.leaf.poem
 
 pub var history = undo.History<Poem>.new(max_steps: 200)
 
@@ -76,25 +56,6 @@ pub live foreseen = if @considered is some(word) {
 }
 
 pub live stuck_places = verdict.stuck_places(@foreseen)
-
-task tidy_storage {
-  restart on @saved.found, @saved.has_failed
-
-  remove_old_copies()
-}
-
-// These would keep poems that have been deleted. A slot makes a ".replaced" copy of any text that
-// it doesn't write back as it was, such as one with old tags.
-fn remove_old_copies() {
-  claim before Storage.set(_, _, _) { Storage.get(:unsent, "notebook") returned some(_) }
-
-  if Storage.get(:unsent, "notebook") is none { return }
-  _ = Storage.set(:local, "notebook", none)
-  _ = Storage.set(:local, "notebook.replaced", none)
-  _ = Storage.set(:unsent, "notebook.replaced", none)
-}
-
-fn read_notebook(text: Str) -> Notebook? { notebook.read_saved(text) }
 
 pub fn consider(take word: Word?) { @considered = word }
 
@@ -144,7 +105,7 @@ pub fn mark_selected(mark: Mark) { commit(@selected, :punctuate(mark)) }
 pub fn mark_just_placed(mark: Mark) { commit(@just_placed else @selected, :punctuate(mark)) }
 
 pub fn use_text(seen: Leaf, text: Str) {
-  if @leaf != seen and changes.apply(seen.poem, 0, :rewrite(text)) == seen.poem { return }
+  if @poems.leaf != seen and changes.apply(seen.poem, 0, :rewrite(text)) == seen.poem { return }
   commit_to(seen, :rewrite(text))
   move_to(none)
 }
@@ -165,7 +126,7 @@ pub fn use_dates(seen: Leaf, birthdays: Birthdays) {
 // `seen` is the poem that a dialog was opened on. Another tab may have changed or deleted it since,
 // and the change mustn't be written over what has taken its place.
 fn commit_to(seen: Leaf, change: Change) {
-  @leaf = seen
+  @poems.go_back_to(seen)
   commit(0, change)
 }
 
@@ -177,34 +138,8 @@ fn commit(at: Int, change: Change) {
   save(changed)
 }
 
-fn save(poem: Poem) {
-  seen = @leaf
-  @leaf = @saved.change(it => it.save(seen, poem))
-  if @leaf.id != seen.id { tell_of_both_versions() }
-  recover_from_failure()
-}
-
-fn tell_of_both_versions() {
-  toasts.show("Another tab had changed this poem, so both versions are in My poems.")
-}
-
-// This has to follow every change to the notebook. After a failed save, the slot refuses to save
-// over what another tab stores, so the two have to be merged.
-fn recover_from_failure() {
-  earlier = @stored_at_failure.take()
-  if not @saved.has_failed { return }
-  text = Storage.get(:unsent, "notebook") else Storage.get(:local, "notebook")
-  stored = text.map(it => notebook.read_saved(it)) else Notebook()
-  if earlier is some(base) {
-    id = @leaf.id
-    @saved.set(notebook.merge(base, @saved.value, stored, id))
-    @leaf.id = @saved.value.last_used
-    if @leaf.id != id and base.open_at(id).id == id { tell_of_both_versions() }
-    turn_to(@leaf.id)
-  }
-
-  if @saved.has_failed { @stored_at_failure = stored }
-}
+// The claims in app.stet say who may call this.
+fn save(poem: Poem) { @poems.save(poem) }
 
 pub fn step_back() {
   var earlier = copy @draft
@@ -223,27 +158,16 @@ pub fn begin_poem(source: Source) {
   if blank == @draft { return }
 
   // The opening poem isn't saved until it's changed or put away.
-  if @leaves.is_empty() { save(@draft) }
-  open_poem(@saved.change(it => it.add(blank)))
+  if @poems.leaves.is_empty() { save(@draft) }
+  @poems.add(blank)
 }
 
-pub fn open_poem(id: Int) {
-  @saved.change(it => it.bookmark(id))
-  turn_to(id)
-  recover_from_failure()
-}
+pub fn open_poem(id: Int) { @poems.open(id) }
 
-pub fn delete_poem(id: Int) {
-  @saved.change(it => it.remove(id))
-  turn_to(@leaf.id)
-  recover_from_failure()
-}
+pub fn delete_poem(id: Int) { @poems.delete(id) }
 
 // Undo is cleared for another poem, or one that another tab has changed, since it would erase that.
-fn turn_to(id: Int) {
-  newest = @saved.value.open_at(id)
-  if newest == @leaf { return }
-  @leaf = newest
+fn start_afresh() {
   @history.clear()
   move_to(none)
 }
