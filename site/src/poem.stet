@@ -6,14 +6,35 @@ import ./lookahead { Frame }
 import ./marks { Mark, Spacing }
 import ./words { Word }
 
-// A slot with no word is a gap. `has_stop` says that a sentence ends here, with a full stop unless
-// there's another mark. Only a place that has come through the box has a spacing.
-pub data Slot {
-  word: Word? = none,
+// What's at one place of a poem. A slot with no word is a gap, and only one that has come through
+// the box has a spacing.
+//
+// Saved poems force the two fields for its mark. The first releases had only `has_stop`, which
+// meant a full stop, and their poems still have to open. So a full stop is `has_stop` alone. Only
+// `Slot.new` and `Slot.mark` convert, and other files see one `Mark?`.
+pub type Slot {
+  pub readonly word: Word? = none,
   has_stop: Bool = false,
-  mark: Mark? = none,
+  other_mark: Mark? = none,
   spacing: Spacing? = none,
-} where mark is none or mark?.ends_sentence == has_stop
+} where other_mark is none or other_mark?.ends_sentence == has_stop
+
+pub Slot is Json { other_mark as "mark" }
+
+pub fn Slot.new(take word: Word?, mark: Mark? = none, spacing: Spacing? = none) -> Slot {
+  claim result.word == word and result.mark() == mark and result.spacing == spacing
+
+  Slot {
+    word,
+    has_stop: mark?.ends_sentence else false,
+    other_mark: if mark is some(:full_stop) { none } else { mark },
+    spacing,
+  }
+}
+
+fn Slot.mark(self) -> Mark? {
+  if @has_stop { @other_mark else :full_stop } else { @other_mark }
+}
 
 pub type Poem { pub readonly source: Source, pub readonly slots: List<Slot> }
   claim @slots.size <= max_words
@@ -39,13 +60,13 @@ pub fn Poem.word_at(self, at: Int) -> Word? {
   if 0 <= at < @slots.size { @slots[at].word } else { none }
 }
 
+// Whether the mark at this place ends a sentence.
 pub fn Poem.has_stop(self, at: Int) -> Bool { 0 <= at < @slots.size and @slots[at].has_stop }
 
 pub fn Poem.mark(self, at: Int) -> Mark? {
   claim @has_stop(at) == (result is some(mark) and mark.ends_sentence)
 
-  if not (0 <= at < @slots.size) { return none }
-  if @slots[at].has_stop { @slots[at].mark else :full_stop } else { @slots[at].mark }
+  if 0 <= at < @slots.size { @slots[at].mark() } else { none }
 }
 
 pub fn Poem.spacing(self, at: Int) -> Spacing? {
@@ -80,7 +101,7 @@ pub fn Poem.place(edit self, at: Int, word: Word) -> Bool {
 
   if not (0 <= at <= @slots.size and at < max_words) { return false }
   if word.text.size != @source.letters(at) { return false }
-  if at == @slots.size { @slots.push(Slot { word }) } else { @slots[at].word = word }
+  if at == @slots.size { @slots.push(Slot(word)) } else { @slots[at].word = word }
   true
 }
 
@@ -163,11 +184,7 @@ pub fn Poem.set_mark(edit self, at: Int, mark: Mark?) {
   claim every other: Int { other == at or @mark(other) == (old self).mark(other) }
 
   if not (0 <= at < @slots.size) { return }
-  @slots[at] = Slot {
-    ..@slots[at],
-    has_stop: mark?.ends_sentence else false,
-    mark: if mark is some(:full_stop) { none } else { mark },
-  }
+  @slots[at] = Slot(@slots[at].word, mark: mark, spacing: @slots[at].spacing)
 }
 
 pub spec fn keeps_other_words(before: Poem, after: Poem, at: Int) -> Bool {

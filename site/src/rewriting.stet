@@ -110,12 +110,8 @@ fn with_changes_read(before: Poem, unread: Poem) -> Poem {
 }
 
 fn slot_for(place: Place, was: Word?) -> Slot {
-  Slot {
-    word: Letters.of(place.text).map(text => word_for(text, was)),
-    has_stop: place.mark?.ends_sentence else false,
-    mark: place.mark,
-    spacing: place.spacing,
-  }
+  word = Letters.of(place.text).map(text => word_for(text, was))
+  Slot(word, mark: place.mark, spacing: place.spacing)
 }
 
 // A word stays in its place, and keeps its reading, whatever its capitals.
