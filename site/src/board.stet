@@ -2,6 +2,7 @@
 import icons { Icon }
 import ./desk
 import ./digits { max_words }
+import ./kinds
 import ./sliding
 import ./sound
 import ./words { Word }
@@ -39,7 +40,7 @@ view Place(at: Int) {
     } else {
       <Socket at={at} letters={@letters}/>
     }
-    if desk.draft.word_at(at)?.origin is some(:guessed) {
+    if desk.draft.word_at(at) is some(word) and kinds.is_guessed(word) {
       <span class="guessed" role="img" aria-label="Its kind is guessed">
         <Icon name={icons.circle_question_mark}/>
       </span>

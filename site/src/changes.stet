@@ -68,21 +68,11 @@ pub fn apply(poem: Poem, at: Int, change: Change) -> Poem {
     verdict.has_ending(result, at)
   }
 
-  // A word whose writer has corrected its article stays just as it is, until a change is
+  // A word whose writer has given its kind or its article stays just as it is, until a change is
   // aimed at that word.
   claim every other: Int {
     if poem.word_at(other) is some(word)
-        and word.kind != Word(word.text, word.kind.tag).kind
-        and change is not :rewrite(_) | :redate(_)
-        and (other != at or change is :toggle_stop | :punctuate(_) | :surprise(_)) {
-      result.word_at(other) == word
-    }
-  }
-
-  // And so does one whose writer has said what kind it is.
-  claim every other: Int {
-    if poem.word_at(other) is some(word)
-        and kinds.is_given(word)
+        and not kinds.may_reread(word)
         and change is not :rewrite(_) | :redate(_)
         and (other != at or change is :toggle_stop | :punctuate(_) | :surprise(_)) {
       result.word_at(other) == word

@@ -4,31 +4,9 @@ import ./kinds
 import ./lexicon
 import ./poem { Poem }
 import ./verdict { can_suggest, has_ending }
-import ./words { Letters, Tag, Word }
+import ./words { Letters, Word }
 
 pub type Entry = not_letters | wrong_length(Int) | listed(Word) | unlisted(Letters)
-
-// The ways to use a word of one's own.
-pub table Use  | tag: Tag {
-  a_name       | :name
-  noun         | :noun
-  plural       | :plural
-  mass         | :mass
-  adjective    | :adjective
-  adverb       | :adverb
-  verb         | :verb(:plain, :maybe_object)
-  third_person | :verb(:third_person, :maybe_object)
-  past         | :verb(:past, :maybe_object)
-  preposition  | :preposition
-}
-
-pub fn Use.applied_to(self, text: Letters) -> Word {
-  claim result.text.size == text.size
-
-  spelling = if self is :a_name { words.capitalized(text) } else { text.lower_ascii() }
-  letters = Letters.of(spelling) else panic("a change of case keeps letters")
-  Word { ..Word(letters, @tag), origin: :given }
-}
 
 // A spelling with several meanings is read as one that isn't a dead end, if it has one.
 pub fn read_entry(text: Str, poem: Poem, at: Int) -> Entry {
@@ -63,17 +41,14 @@ pub fn read_entry(text: Str, poem: Poem, at: Int) -> Entry {
 pub fn better_meaning(poem: Poem, at: Int) -> Word? {
   claim if result is some(word) {
     poem.word_at(at) is some(was)
-      and was.has_guessed_article()
-      and not kinds.is_given(was)
+      and kinds.may_reread(was)
       and word == (Word { ..was, kind: word.kind })
       and not has_ending(poem, at)
       and can_suggest(poem, at, word)
   }
 
   word = try poem.word_at(at)
-
-  // The list's meanings would undo the kind or the article that the writer chose.
-  if kinds.is_given(word) or not word.has_guessed_article() { return none }
+  if not kinds.may_reread(word) { return none }
   if verdict.judge(poem, at) is not :stuck(_) { return none }
   lexicon.look_up(word.text)
     .map(meaning => Word { ..word, kind: meaning.kind })

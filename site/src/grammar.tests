@@ -1,4 +1,4 @@
-import ./entry { Use }
+import ./kinds { Use }
 import ./lexicon
 import ./words { Tag }
 

@@ -1,12 +1,65 @@
-// The kinds that a word of the poem could be, and what the page calls them.
-import ./entry { Use }
+// The kinds that a word of the poem could be, whose choice its kind is, and what the page calls
+// them.
 import ./lexicon
-import ./words { Kind, Tag, Word }
+import ./words { Kind, Letters, Tag, Word }
 
-// Earlier releases saved no origin, but only a writer could give a word a kind that isn't listed.
+// The ways to use a word of one's own.
+pub table Use  | tag: Tag {
+  a_name       | :name
+  noun         | :noun
+  plural       | :plural
+  mass         | :mass
+  adjective    | :adjective
+  adverb       | :adverb
+  verb         | :verb(:plain, :maybe_object)
+  third_person | :verb(:third_person, :maybe_object)
+  past         | :verb(:past, :maybe_object)
+  preposition  | :preposition
+}
+
+pub fn Use.applied_to(self, text: Letters) -> Word {
+  claim result.text.size == text.size
+
+  spelling = if self is :a_name { words.capitalized(text) } else { text.lower_ascii() }
+  letters = Letters.of(spelling) else panic("a change of case keeps letters")
+  Word { ..Word(letters, @tag), origin: :given }
+}
+
+// Whether the word's kind and article are its writer's own choice, which only its writer may
+// change.
+//
+// Saved poems force the second test. Earlier releases saved no origin, and none is saved for a
+// listed word whose article was switched as it was typed. But only a writer could give such a word
+// a kind that isn't listed.
 pub fn is_given(word: Word) -> Bool {
   if word.origin is some(origin) { return origin is :given }
   not is_listed(word.text.lower_ascii(), word.kind)
+}
+
+// Whether they're the box's guess, which the writer hasn't answered yet.
+pub fn is_guessed(word: Word) -> Bool { word.origin is some(:guessed) }
+
+// Whether typing or a mark may give the word another of the meanings that are listed for it.
+pub fn may_reread(word: Word) -> Bool {
+  claim if is_given(word) { not result }
+
+  // Every listed meaning has the usual article, so rereading would undo any other. That's so even
+  // if the box chose it, and the word isn't given.
+  claim if result {
+    word.kind.takes_an == Word(word.text, word.kind.tag).kind.takes_an
+  }
+
+  not is_given(word) and has_usual_article(word)
+}
+
+// The usual article is the one that goes with the word's spelling.
+fn has_usual_article(word: Word) -> Bool { word.kind == Word(word.text, word.kind.tag).kind }
+
+// The kind that the word would have under another tag. An article that was switched stays so, even
+// under a tag that has no use for one, in case the writer goes back to a noun.
+pub fn under_tag(word: Word, tag: Tag) -> Kind {
+  usual = Word(word.text, tag).kind
+  Kind { tag, takes_an: usual.takes_an == has_usual_article(word) }
 }
 
 fn is_listed(text: Str, kind: Kind) -> Bool {

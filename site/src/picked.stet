@@ -7,9 +7,7 @@ pub view PickedWord() {
   word = desk.draft.word_at(desk.cursor) else return
 
   <div class="picked" tabindex="-1" key={desk.cursor}>
-    <span>
-      "“{word.text}” is{if word.origin is some(:guessed) { " guessed to be" } else { "" }}"
-    </span>
+    <span>"“{word.text}” is{if kinds.is_guessed(word) { " guessed to be" } else { "" }}"</span>
     <select
       aria-label="Kind of word"
       value={kinds.hint(word.kind.tag)}
@@ -29,7 +27,7 @@ pub view PickedWord() {
         <option value="an">"an {word.text}"</option>
       </select>
     }
-    if word.origin is some(:guessed) {
+    if kinds.is_guessed(word) {
       <button on.click={desk.give_kind(word.kind)}>"That's right"</button>
     }
   </div>
@@ -37,5 +35,5 @@ pub view PickedWord() {
 
 fn choose_tag(word: Word, hint: Str) {
   tag = kinds.tags_for(word).first_where(it => kinds.hint(it) == hint) else return
-  desk.give_kind(word.kind_as(tag))
+  desk.give_kind(kinds.under_tag(word, tag))
 }

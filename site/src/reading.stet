@@ -1,7 +1,6 @@
 // Settles what the words from the box mean, without asking their writer.
-import ./entry { Use }
 import ./grammar
-import ./kinds
+import ./kinds { Use }
 import ./lexicon { Shelf }
 import ./lookahead { Frame, can_finish, finishes, fits, look_ahead }
 import ./poem { Poem, keeps_marks, keeps_spacing, keeps_stops, same_sentence }

@@ -2,8 +2,7 @@
 import random
 import ./choice { Choice }
 import ./desk
-import ./entry { Use }
-import ./kinds
+import ./kinds { Use }
 import ./tips { Tips }
 import ./typing
 import ./verdict

@@ -1,5 +1,5 @@
-import ./entry { Use }
 import ./helpers { poem_of, word }
+import ./kinds { Use }
 
 expect judge(poem_of("how I wish."), 3) == :unbegun
 expect judge(poem_of("how I wish."), 1) == :whole

@@ -49,7 +49,8 @@ pub type Tag =
 // This is all that the grammar sees of a word.
 pub data Kind { tag: Tag, takes_an: Bool }
 
-// Who settled a word's kind. There's none for a word that's simply as it's listed.
+// Whether the box guessed a word's kind, or its writer gave it. Many words have no origin saved, so
+// ask kinds.stet whose choice a kind is.
 pub type Origin = guessed | given
 
 // A word from the box is as written, so the page gives it no capital.
@@ -65,15 +66,6 @@ pub fn Word.new(take text: Letters, tag: Tag) -> Word {
 pub fn Word.with_other_article(take self) -> Word {
   if @kind.tag is :noun | :adjective { @kind.takes_an = not @kind.takes_an }
   self
-}
-
-pub fn Word.has_guessed_article(self) -> Bool { @kind == Word(@text, @kind.tag).kind }
-
-// The kind that this word would have under another tag. An article that was switched stays so,
-// even under a tag that has no use for one, in case the writer goes back to a noun.
-pub fn Word.kind_as(self, tag: Tag) -> Kind {
-  guess = Word(@text, tag).kind
-  Kind { tag, takes_an: guess.takes_an == @has_guessed_article() }
 }
 
 fn starts_with_vowel_sound(text: Str) -> Bool {
