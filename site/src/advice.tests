@@ -42,7 +42,7 @@ test "a full stop never strands a poem on an awkward birthday" {
   for start in 0..8 { expect can_begin_at(source, start) }
 }
 
-type Edit = append(choice: u8) | swap(at: u8, choice: u8) | lift(at: u8) | stop(at: u8)
+type Edit = append(choice: u8) | swap(at: u8, choice: u8) | take_out(at: u8) | stop(at: u8)
 
 // Takes a suggestion, and then really finishes its sentence on a copy of the poem.
 fn follow_advice(edit poem: Poem, at: Int, choice: Int) {
@@ -65,7 +65,7 @@ test "after any edits, a suggestion never leads to a dead end" (
     match step {
       :append(choice) => follow_advice(edit poem, places - 1, choice)
       :swap(at, choice) => follow_advice(edit poem, at % places, choice)
-      :lift(at) => poem.lift(at % places)
+      :take_out(at) => poem.take_out(at % places)
       :stop(at) => poem.toggle_stop(at % places)
     }
   }

@@ -18,12 +18,12 @@ task follow_cursor {
 
 pub view Board() {
   <ol class="board" aria-label="Your poem">
-    for at in 0..min(desk.draft.slots.size + places_ahead, max_words) { <Place at={at}/> }
+    for at in 0..min(desk.draft.slots.size + places_ahead, max_words) { <RailSection at={at}/> }
   </ol>
 }
 
 // A place is as wide as its digit, whatever is in it, so the poem never moves under an edit.
-view Place(at: Int) {
+view RailSection(at: Int) {
   live letters = desk.draft.source.letters(at)
   live is_stuck = desk.stuck_places.has(at)
 

@@ -2,7 +2,7 @@
 import widgets/dialog
 import ./desk
 import ./digits { Source, max_words }
-import ./manuscript { Place }
+import ./manuscript { Piece }
 import ./verse
 
 pub view TextBox(on.close) {
@@ -18,11 +18,11 @@ pub view TextBox(on.close) {
   action retype(typed: Text) {
     restart if running
 
-    before = copy @found.places
+    before = copy @found.pieces
     @text = typed
     var at = 0
-    while at < min(@found.places.size - 1, max_words)
-        and before.get(at)?.text == @found.places[at].text {
+    while at < min(@found.pieces.size - 1, max_words)
+        and before.get(at)?.text == @found.pieces[at].text {
       at += 1
     }
 
@@ -62,16 +62,16 @@ pub view TextBox(on.close) {
         ></textarea>
         <div class="tally" role="group" aria-label="Each word with its digit" tabindex="0">
           if not @found.strays.is_empty() { <b class="stray">{@found.strays}</b> }
-          for at, place in @found.places[..min(@found.places.size, max_words + 1)] key at {
-            <Tallied place={place} at={at} source={@source}/>
+          for at, piece in @found.pieces[..min(@found.pieces.size, max_words + 1)] key at {
+            <Tallied piece={piece} at={at} source={@source}/>
           }
-          if @found.places.size > max_words + 1 {
-            <b class="stray">"and {(@found.places.size - max_words - 1).with_commas()} more"</b>
+          if @found.pieces.size > max_words + 1 {
+            <b class="stray">"and {(@found.pieces.size - max_words - 1).with_commas()} more"</b>
           }
         </div>
       </div>
       <p id="box-remark" role="status" class.problem={@problem is not none}>
-        {@problem else next_need(@source, @found.places.size)}
+        {@problem else next_need(@source, @found.pieces.size)}
       </p>
       <footer>
         <p class="warning" aria-live="polite">
@@ -89,17 +89,17 @@ fn next_need(source: Source, at: Int) -> Text {
   "Word {at + 1} would have {source.letters(at).with_noun("letter", "letters")}."
 }
 
-view Tallied(place: Place, at: Size, source: Source) {
-  spelling = if place.text.is_empty() { "_" } else { place.text }
+view Tallied(piece: Piece, at: Size, source: Source) {
+  spelling = if piece.text.is_empty() { "_" } else { piece.text }
 
-  <span id="tallied-{at}" class="tallied" class.misfit={not place.fits(source, at)}>
+  <span id="tallied-{at}" class="tallied" class.misfit={not piece.fits(source, at)}>
     <small>
       if at < max_words { "{source.digit(at)}" } else { "–" }
     </small>
-    <span>"{spelling}{place.mark?.text else ""}"</span>
+    <span>"{spelling}{piece.mark?.text else ""}"</span>
   </span>
-  if not place.strays.is_empty() { <b class="stray">{place.strays}</b> }
-  if place.spacing is not :space {
-    <span class="break" class.stanza={place.spacing is :stanza}></span>
+  if not piece.strays.is_empty() { <b class="stray">{piece.strays}</b> }
+  if piece.spacing is not :space {
+    <span class="break" class.stanza={piece.spacing is :stanza}></span>
   }
 }

@@ -15,7 +15,7 @@ pub type Change =
   | choose(Word)
   | type_in(Word)
   | give_kind(Kind)
-  | lift
+  | take_out
   | toggle_stop
   | punctuate(Mark)
   | surprise(seed: Int)
@@ -60,7 +60,7 @@ pub fn apply(poem: Poem, at: Int, change: Change) -> Poem {
   // And each does what it's for.
   claim if change is :choose(word) | :type_in(word) {
     keeps_stops(poem, result)
-      and if fits(poem, at, word) { result.word_at(at) == word } else { result == poem }
+      and if can_place(poem, at, word) { result.word_at(at) == word } else { result == poem }
   }
 
   // The tray's promise still holds once its word is taken.
@@ -84,7 +84,7 @@ pub fn apply(poem: Poem, at: Int, change: Change) -> Poem {
   }
 
   // Only typing and full stops give another word a new meaning.
-  claim if change is :choose(_) | :give_kind(_) | :lift { keeps_other_words(poem, result, at) }
+  claim if change is :choose(_) | :give_kind(_) | :take_out { keeps_other_words(poem, result, at) }
   claim if change is :surprise(_) {
     only_adds_words(poem, result) and every other: Int {
       other == result.sentence_limit(poem.sentence_start(at)) - 1
@@ -93,7 +93,7 @@ pub fn apply(poem: Poem, at: Int, change: Change) -> Poem {
     }
   }
 
-  claim if change is :lift {
+  claim if change is :take_out {
     result.word_at(at) is none
       and every other in 0..result.slots.size { result.has_stop(other) == poem.has_stop(other) }
   }
@@ -106,9 +106,10 @@ pub fn apply(poem: Poem, at: Int, change: Change) -> Poem {
 
   // A mark stays in its place until it's replaced, or there's no word left at it or after it.
   claim if change is :choose(_) | :type_in(_) | :give_kind(_) { keeps_marks(poem, result) }
-  claim if change is :lift | :toggle_stop | :punctuate(_) | :redate(_) {
+  claim if change is :take_out | :toggle_stop | :punctuate(_) | :redate(_) {
     every other in 0..result.slots.size {
-      result.mark(other) == poem.mark(other) or (other == at and change is not :lift | :redate(_))
+      result.mark(other) == poem.mark(other)
+        or (other == at and change is not :take_out | :redate(_))
     }
   }
 
@@ -142,7 +143,7 @@ pub fn apply(poem: Poem, at: Int, change: Change) -> Poem {
     :give_kind(kind) => if poem.word_at(at) is some(word) {
       _ = changed.place(at, Word { ..word, kind, origin: :given })
     }
-    :lift => changed.lift(at)
+    :take_out => changed.take_out(at)
     :toggle_stop => {
       changed.toggle_stop(at)
       reread(edit changed, at)
@@ -164,7 +165,7 @@ pub fn apply(poem: Poem, at: Int, change: Change) -> Poem {
   changed
 }
 
-spec fn fits(poem: Poem, at: Int, word: Word) -> Bool {
+spec fn can_place(poem: Poem, at: Int, word: Word) -> Bool {
   0 <= at <= poem.slots.size and at < max_words and word.text.size == poem.source.letters(at)
 }
 

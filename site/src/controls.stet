@@ -23,7 +23,7 @@ pub view Controls() {
     >
       if @has_stop { "Remove full stop" } else { "Full stop" }
     </button>
-    <button disabled={desk.draft.word_at(desk.selected) is none} on.click={desk.lift()}>
+    <button disabled={desk.draft.word_at(desk.selected) is none} on.click={desk.take_out()}>
       <Icon name={icons.delete}/>"Take out"
     </button>
     <button disabled={not @can_finish} on.click={desk.finish_sentence()}>

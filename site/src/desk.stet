@@ -91,10 +91,10 @@ pub fn finish_sentence() {
   move_to(@draft.gap_after(at))
 }
 
-pub fn lift() {
+pub fn take_out() {
   at = @selected
   if @draft.word_at(at) is none { return }
-  commit(at, :lift)
+  commit(at, :take_out)
   move_to(if at < @draft.slots.size { at } else { none })
 }
 

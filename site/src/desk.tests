@@ -22,8 +22,9 @@ const spellings = [
 
 const keys = [" ", ".", ",", ";", ":", "!", "?"]
 
-// A gap has no text. The rails show that and `has_stop`, and only the verse shows the rest.
-data Place {
+// What the model has at one place. A gap has no text. The rails show that and `has_stop`, and only
+// the verse shows the rest.
+data Cell {
   text: Text = "",
   has_stop: Bool = false,
   mark: Text = "",
@@ -31,11 +32,11 @@ data Place {
   has_break: Bool = false,
 }
 
-fn Place.on_rails(self) -> Place { Place { text: @text, has_stop: @has_stop } }
+fn Cell.on_rails(self) -> Cell { Cell { text: @text, has_stop: @has_stop } }
 
-fn Place.with_mark(self, mark: Str, is_typed: Bool = true) -> Place {
+fn Cell.with_mark(self, mark: Str, is_typed: Bool = true) -> Cell {
   is_mark_typed = is_typed and mark is "." | "!" | "?"
-  Place { ..self, mark, has_stop: mark is "." | "!" | "?" | ";", is_mark_typed }
+  Cell { ..self, mark, has_stop: mark is "." | "!" | "?" | ";", is_mark_typed }
 }
 
 // What's put in the form, and what the sheet then names. The last two have the same digits.
@@ -48,11 +49,11 @@ const birthdays: List<(Text, Text, Text)> = [
 ]
 
 // What Undo brings back. `name` is what the sheet calls the digits.
-data Version { name: Text, places: List<Place> }
+data Version { name: Text, cells: List<Cell> }
 
 data Model {
   name: Text,
-  places: List<Place>,
+  cells: List<Cell>,
   cursor: Int,
   earlier: List<Version> = [],
   later: List<Version> = [],
@@ -68,44 +69,44 @@ fn Model.letters(self, at: Int) -> Int {
   if @digit(at) == 0 { 10 } else { @digit(at) }
 }
 
-fn Model.text_at(self, at: Int) -> Text { @places.get(at)?.text else "" }
+fn Model.text_at(self, at: Int) -> Text { @cells.get(at)?.text else "" }
 
-fn Model.selected(self) -> Int { min(@cursor, @places.size - 1) }
+fn Model.selected(self) -> Int { min(@cursor, @cells.size - 1) }
 
 fn Model.remember(edit self) {
-  @earlier.push(Version { name: @name, places: @places })
+  @earlier.push(Version { name: @name, cells: @cells })
   @later.clear()
 }
 
 // Returns the version that it has replaced.
 fn Model.go_to(edit self, version: Version) -> Version {
-  @cursor = version.places.size
-  Version { name: replace(edit @name, version.name), places: replace(edit @places, version.places) }
+  @cursor = version.cells.size
+  Version { name: replace(edit @name, version.name), cells: replace(edit @cells, version.cells) }
 }
 
 fn Model.go_to_next_gap(edit self) {
-  @cursor = min(@cursor + 1, @places.size)
+  @cursor = min(@cursor + 1, @cells.size)
   while @text_at(@cursor) != "" { @cursor += 1 }
 }
 
 fn Model.put(edit self, text: Str) {
   @remember()
-  if @cursor == @places.size { @places.push(Place {}) }
-  @places[@cursor].text = text
+  if @cursor == @cells.size { @cells.push(Cell {}) }
+  @cells[@cursor].text = text
   @go_to_next_gap()
 }
 
 fn Model.put_mark(edit self, at: Int, mark: Str) {
-  marked = @places[at].with_mark(mark)
-  if marked == @places[at] { return }
+  marked = @cells[at].with_mark(mark)
+  if marked == @cells[at] { return }
   @remember()
-  @places[at] = marked
+  @cells[at] = marked
 }
 
 fn Model.take_out(edit self) {
   at = @selected()
   @remember()
-  @places[at].text = ""
+  @cells[at].text = ""
   @close_up(at)
 }
 
@@ -113,10 +114,10 @@ fn Model.change_dates(edit self, name: Str) {
   if name == @name { return }
   @remember()
   @name = name
-  var first_gap = @places.size
-  for at in reverse 0..@places.size {
+  var first_gap = @cells.size
+  for at in reverse 0..@cells.size {
     if @text_at(at) != "" and @text_at(at).size != @letters(at) {
-      @places[at].text = ""
+      @cells[at].text = ""
       first_gap = at
     }
   }
@@ -126,9 +127,9 @@ fn Model.change_dates(edit self, name: Str) {
 
 // Drops the gaps at the end, and puts the cursor at this one if it's left.
 fn Model.close_up(edit self, at: Int) {
-  while @places.last()?.text == "" { _ = @places.pop() }
-  if not @places.is_empty() { @places[@places.size - 1].has_break = false }
-  @cursor = min(at, @places.size)
+  while @cells.last()?.text == "" { _ = @cells.pop() }
+  if not @cells.is_empty() { @cells[@cells.size - 1].has_break = false }
+  @cursor = min(at, @cells.size)
 }
 
 // Each word has the writer's mark and break after it. The page may write a full stop as "!".
@@ -137,70 +138,70 @@ fn Model.expect_verse(self, tab: BrowserTab) {
   for line in tab.texts(css(".verse p")) {
     shown = line.words().list()
     for i, word in shown {
-      place = @places[at]
+      cell = @cells[at]
       mark = word[@letters(at)..]
-      is_full_stop = place.mark == "." and place.is_mark_typed
-      expect mark == place.mark
-        or (place.mark == "" and mark == ",")
+      is_full_stop = cell.mark == "." and cell.is_mark_typed
+      expect mark == cell.mark
+        or (cell.mark == "" and mark == ",")
         or (is_full_stop and mark == "!")
       at += 1
       if i < shown.size - 1 {
-        expect not place.has_break
+        expect not cell.has_break
       } else {
-        expect place.has_break or place.is_mark_typed or at == @places.size
+        expect cell.has_break or cell.is_mark_typed or at == @cells.size
       }
     }
   }
 
-  expect at == @places.size
+  expect at == @cells.size
 }
 
 // Writes the poem out in the box with one word changed, and another mark and break after it.
 fn edit_as_text(tab: BrowserTab, edit model: Model, choice: Int) {
-  at = choice % (model.places.size + 1)
+  at = choice % (model.cells.size + 1)
   fresh = spellings[model.letters(at) - 1].filter(text => text != model.text_at(at))[0]
   model.remember()
-  if at == model.places.size { model.places.push(Place {}) }
-  has_break = choice % 2 == 0 and at < model.places.size - 1
-  model.places[at] = Place { text: fresh, mark: keys[choice % keys.size].trim(), has_break }
-  model.cursor = model.places.size
+  if at == model.cells.size { model.cells.push(Cell {}) }
+  has_break = choice % 2 == 0 and at < model.cells.size - 1
+  model.cells[at] = Cell { text: fresh, mark: keys[choice % keys.size].trim(), has_break }
+  model.cursor = model.cells.size
   var text = ""
-  for edit place in model.places {
-    place = place.with_mark(copy place.mark, is_typed: false)
-    text.add(if place.text == "" { "_" } else { place.text })
-    text.add(place.mark + if place.has_break { "\n" } else { " " })
+  for edit cell in model.cells {
+    cell = cell.with_mark(copy cell.mark, is_typed: false)
+    text.add(if cell.text == "" { "_" } else { cell.text })
+    text.add(cell.mark + if cell.has_break { "\n" } else { " " })
   }
 
   page_helpers.use_text(tab, text)
 }
 
 // What's on the rails, including an ending that's foreseen. Each word has to be under its digit.
-fn Model.read_rails(self, tab: BrowserTab) -> List<Place> {
-  var places = List<Place>()
+fn Model.read_rails(self, tab: BrowserTab) -> List<Cell> {
+  var cells = List<Cell>()
   for at, shown in tab.texts(css(".place")) {
     expect Int(shown[0]) - '0' == @digit(at)
     text = shown[1..].replace(" ", "").replace(".", "").lower_ascii()
     expect text == "" or text.size == @letters(at)
-    places.push(Place { text, has_stop: shown.ends_with(".") })
+    cells.push(Cell { text, has_stop: shown.ends_with(".") })
   }
 
-  while places.last() == (Place {}) { _ = places.pop() }
-  places
+  while cells.last() == (Cell {}) { _ = cells.pop() }
+  cells
 }
 
-// Expects these to be the model's places, but with the cursor's sentence finished.
-fn Model.expect_finished(self, finished: [Place]) {
-  start = (@places[..@cursor].find_last_where(place => place.has_stop) else -1) + 1
-  stop = finished[start..].find_where(place => place.has_stop)
+// Expects these to be the model's cells, but with the cursor's sentence finished.
+fn Model.expect_finished(self, finished: [Cell]) {
+  start = (@cells[..@cursor].find_last_where(cell => cell.has_stop) else -1) + 1
+  stop = finished[start..].find_where(cell => cell.has_stop)
   end = if stop is some(offset) { start + offset + 1 } else { finished.size }
-  expect finished.size == max(@places.size, end)
-  for at, place in @places {
+  expect finished.size == max(@cells.size, end)
+  for at, cell in @cells {
     is_open = start <= at < end
-    expect finished[at].text == place.text or (is_open and place.text == "")
-    expect finished[at].has_stop == place.has_stop or (at == end - 1 and not place.has_stop)
+    expect finished[at].text == cell.text or (is_open and cell.text == "")
+    expect finished[at].has_stop == cell.has_stop or (at == end - 1 and not cell.has_stop)
   }
 
-  sentence = finished[start..end].map(place => place.text)
+  sentence = finished[start..end].map(cell => cell.text)
   expect not sentence.has("") and is_grammatical(sentence.join(" "))
 }
 
@@ -253,7 +254,7 @@ fn take_step(tab: BrowserTab, edit model: Model, step: Step) {
     }
     :type_mark(key) => {
       tab.type(field, keys[key])
-      if not model.places.is_empty() { model.put_mark(model.selected(), keys[key]) }
+      if not model.cells.is_empty() { model.put_mark(model.selected(), keys[key]) }
     }
     :edit_as_text(choice) => edit_as_text(tab, edit model, choice)
     :change_dates(choice) => {
@@ -273,9 +274,9 @@ fn take_step(tab: BrowserTab, edit model: Model, step: Step) {
     }
     :take_suggestion(choice) => take_suggestion(tab, edit model, choice)
     :select(choice) => {
-      at = choice % (model.places.size + 1)
+      at = choice % (model.cells.size + 1)
       select(tab, at)
-      model.cursor = if at == model.cursor { model.places.size } else { at }
+      model.cursor = if at == model.cursor { model.cells.size } else { at }
     }
     :take_out => if model.text_at(model.selected()) != "" {
       tab.click("Take out")
@@ -285,21 +286,21 @@ fn take_step(tab: BrowserTab, edit model: Model, step: Step) {
       tab.press_in(field, "backspace")
       if model.text_at(model.selected()) != "" { model.take_out() }
     }
-    :full_stop => if not model.places.is_empty() {
+    :full_stop => if not model.cells.is_empty() {
       tab.click(css(".full-stop"))
       at = model.selected()
-      model.put_mark(at, if model.places[at].has_stop { "" } else { "." })
+      model.put_mark(at, if model.cells[at].has_stop { "" } else { "." })
     }
     :surprise => if not tab.is_disabled("Surprise me") {
       tab.click("Surprise me")
       finished = model.read_rails(tab)
       model.expect_finished(finished)
       model.remember()
-      model.places.grow_by(finished.size - model.places.size, Place {})
+      model.cells.grow_by(finished.size - model.cells.size, Cell {})
       for at, shown in finished {
-        model.places[at].text = shown.text
-        if shown.has_stop != model.places[at].has_stop {
-          model.places[at] = model.places[at].with_mark(".")
+        model.cells[at].text = shown.text
+        if shown.has_stop != model.cells[at].has_stop {
+          model.cells[at] = model.cells[at].with_mark(".")
         }
       }
 
@@ -317,7 +318,7 @@ fn take_step(tab: BrowserTab, edit model: Model, step: Step) {
     }
     :reload => {
       tab.reload()
-      model = Model { name: model.name, places: model.places, cursor: model.places.size }
+      model = Model { name: model.name, cells: model.cells, cursor: model.cells.size }
     }
   }
 }
@@ -344,13 +345,13 @@ fn random_step(edit rng: Rng) -> Step {
 }
 
 fn model_of(line: Str) -> Model {
-  places = line.words().list().map(text => Place { text })
-  Model { name: "π", places, cursor: places.size }
+  cells = line.words().list().map(text => Cell { text })
+  Model { name: "π", cells, cursor: cells.size }
 }
 
 fn Model.expect_shown(self, tab: BrowserTab) {
   expect tab.texts(css(".colophon"))[0].ends_with(" on the digits of {@name}")
-  expect @read_rails(tab) == @places.map(place => place.on_rails())
+  expect @read_rails(tab) == @cells.map(cell => cell.on_rails())
   @expect_verse(tab)
   expect tab.attribute(css(".current"), "id") == "place-{@cursor}"
   expect tab.is_disabled("Undo") == @earlier.is_empty()
@@ -364,7 +365,7 @@ test "the page agrees with a plain row of words" {
   var rng = random.new(2 * session + if is_on_birthday { 1 } else { 0 })
   tab = if is_on_birthday { open_on_birthday("2004-05-23", "Day first") } else { open_muted() }
   var model = model_of("how i wish")
-  if is_on_birthday { model = Model { name: "23.5.2004", places: [], cursor: 0 } }
+  if is_on_birthday { model = Model { name: "23.5.2004", cells: [], cursor: 0 } }
 
   // This gives the steps some words to disturb.
   take_step(tab, edit model, :surprise)

@@ -37,13 +37,13 @@ pub spec fn allows(frame: Frame, shelves: [Shelf], at: Int, word: Word) -> Bool 
     }
 }
 
-pub spec fn fits(frame: Frame, shelves: [Shelf], words: [Word]) -> Bool {
+pub spec fn allows_all(frame: Frame, shelves: [Shelf], words: [Word]) -> Bool {
   words.size <= frame.lengths.size
     and every at in 0..words.size { allows(frame, shelves, at, words[at]) }
 }
 
 pub spec fn finishes(frame: Frame, shelves: [Shelf], words: [Word]) -> Bool {
-  fits(frame, shelves, words) and words.size >= frame.placed.size and is_sentence(words)
+  allows_all(frame, shelves, words) and words.size >= frame.placed.size and is_sentence(words)
 }
 
 pub spec fn can_finish(frame: Frame, shelves: [Shelf]) -> Bool {
@@ -61,7 +61,7 @@ type Route { words: List<Word>, state: State }
 // would do equally well.
 pub fn look_ahead(frame: Frame, shelves: [Shelf], variety: Size = 0) -> Outlook {
   claim if result is :sentence(words) { finishes(frame, shelves, words) }
-  claim if result is :dead_end(_, words) { fits(frame, shelves, words) }
+  claim if result is :dead_end(_, words) { allows_all(frame, shelves, words) }
   claim (result is :sentence(_)) == can_finish(frame, shelves)
   claim if result is :sentence(shortest) {
     every words: List<Word> {
@@ -71,7 +71,10 @@ pub fn look_ahead(frame: Frame, shelves: [Shelf], variety: Size = 0) -> Outlook 
 
   var routes: List<Route> = [Route { words: [], state: :start }]
   for at in 0..frame.lengths.size {
-    invariant every route in routes { route.words.size == at and fits(frame, shelves, route.words) }
+    invariant every route in routes {
+      route.words.size == at and allows_all(frame, shelves, route.words)
+    }
+
     invariant routes.size > 0 and covers(routes, frame, shelves, at)
     invariant every words: List<Word> {
       if words.size <= at { not finishes(frame, shelves, words) }
@@ -151,7 +154,7 @@ fn reaches(routes: [Route], state: State) -> Bool { routes.any(route => route.st
 spec fn covers(routes: [Route], frame: Frame, shelves: [Shelf], count: Int) -> Bool {
   every words: List<Word> {
     if words.size >= count
-        and fits(frame, shelves, words)
+        and allows_all(frame, shelves, words)
         and state_after(words[..count]) is some(state) {
       reaches(routes, state)
     }

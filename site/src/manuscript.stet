@@ -1,13 +1,14 @@
-// The text in the box, cut into a place for each digit, and what stops it from being a poem.
+// The text in the box, cut into a piece for each place, and what stops it from being a poem.
 import ./digits { Source, max_words }
 import ./marks { Mark, Spacing }
 import ./words { Letters }
 
-// A gap has no text. `strays` are the marks that come next and have no word of their own.
-pub data Place { text: Text, mark: Mark? = none, strays: Text = "", spacing: Spacing = :space }
+// The text for one place: a word or a gap, and what comes after it. A gap has no text. `strays` are
+// the marks that come next and have no word of their own.
+pub data Piece { text: Text, mark: Mark? = none, strays: Text = "", spacing: Spacing = :space }
 
-// These strays come before the first place.
-pub data Manuscript { strays: Text = "", places: List<Place> = [] }
+// These strays come before the first piece.
+pub data Manuscript { strays: Text = "", pieces: List<Piece> = [] }
 
 // Any text can be read, so that the box can show what's wrong with it.
 pub fn read(text: Str) -> Manuscript {
@@ -18,9 +19,9 @@ pub fn read(text: Str) -> Manuscript {
     } else if marks.plain(character) is some(mark) {
       found.add_mark(mark, is_on_new_line: new_lines > 0)
     } else if not character.is_space() {
-      if not are_joined(previous, character) { found.begin_place(new_lines) }
+      if not are_joined(previous, character) { found.begin_piece(new_lines) }
       if character != '_' {
-        found.places[found.places.size - 1].text.push_char(character)
+        found.pieces[found.pieces.size - 1].text.push_char(character)
       }
 
       new_lines = 0
@@ -29,11 +30,11 @@ pub fn read(text: Str) -> Manuscript {
     previous = character
   }
 
-  while found.places.last() is some(last) and last.text.is_empty() and last.strays.is_empty() {
-    _ = found.places.pop()
+  while found.pieces.last() is some(last) and last.text.is_empty() and last.strays.is_empty() {
+    _ = found.pieces.pop()
   }
 
-  if not found.places.is_empty() { found.places[found.places.size - 1].spacing = :space }
+  if not found.pieces.is_empty() { found.pieces[found.pieces.size - 1].spacing = :space }
   found
 }
 
@@ -49,17 +50,17 @@ fn are_joined(previous: Char, character: Char) -> Bool {
     and (previous == '_') == (character == '_')
 }
 
-fn Manuscript.begin_place(edit self, new_lines: Int) {
-  if new_lines > 0 and not @places.is_empty() {
-    @places[@places.size - 1].spacing = if new_lines == 1 { :line } else { :stanza }
+fn Manuscript.begin_piece(edit self, new_lines: Int) {
+  if new_lines > 0 and not @pieces.is_empty() {
+    @pieces[@pieces.size - 1].spacing = if new_lines == 1 { :line } else { :stanza }
   }
 
-  @places.push(Place { text: "" })
+  @pieces.push(Piece { text: "" })
 }
 
 fn Manuscript.add_mark(edit self, mark: Mark, is_on_new_line: Bool = false) {
-  if @places.is_empty() { return @strays.add(mark.text) }
-  edit last = @places[@places.size - 1]
+  if @pieces.is_empty() { return @strays.add(mark.text) }
+  edit last = @pieces[@pieces.size - 1]
   if last.mark is none and not is_on_new_line {
     last.mark = mark
   } else {
@@ -68,14 +69,14 @@ fn Manuscript.add_mark(edit self, mark: Mark, is_on_new_line: Bool = false) {
 }
 
 // Whether this is a gap, or a word that can stand on that digit.
-pub fn Place.fits(self, source: Source, at: Size) -> Bool {
+pub fn Piece.fits(self, source: Source, at: Size) -> Bool {
   at < max_words
     and (@text.is_empty() or (Letters.of(@text) is not none and @text.size == source.letters(at)))
 }
 
 pub spec fn is_usable(manuscript: Manuscript, source: Source) -> Bool {
   manuscript.strays.is_empty()
-    and every at, place in manuscript.places { place.fits(source, at) and place.strays.is_empty() }
+    and every at, piece in manuscript.pieces { piece.fits(source, at) and piece.strays.is_empty() }
 }
 
 // Explains the first thing that stops the text from being used.
@@ -86,14 +87,14 @@ pub fn Manuscript.problem(self, source: Source) -> Text? {
     return "The “{@strays[..1]}” before word 1 has no word of its own."
   }
 
-  for at, place in @places {
-    if place.problem(source, at) is some(problem) { return problem }
+  for at, piece in @pieces {
+    if piece.problem(source, at) is some(problem) { return problem }
   }
 
   none
 }
 
-fn Place.problem(self, source: Source, at: Size) -> Text? {
+fn Piece.problem(self, source: Source, at: Size) -> Text? {
   claim (result is none) == (@fits(source, at) and @strays.is_empty())
 
   if at >= max_words {

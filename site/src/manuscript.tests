@@ -1,7 +1,7 @@
-// Writes each place in brackets, with what follows it.
+// Writes each piece in brackets, with what follows it.
 fn cut(text: Str) -> Text {
-  read(text).places
-    .map(place => "[{place.text}{place.mark?.text else ""}]{place.spacing.text}")
+  read(text).pieces
+    .map(piece => "[{piece.text}{piece.mark?.text else ""}]{piece.spacing.text}")
     .join("")
 }
 

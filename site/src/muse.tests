@@ -25,7 +25,7 @@ test "the muse can fill the sheet with whole sentences" {
 test "in an earlier sentence the muse fills the gaps and nothing else" (seed: u8) {
   original = poem_of("how I wish I could hibernate. we")
   var poem = copy original, rng = random.new(seed)
-  poem.lift(4)
+  poem.take_out(4)
   finish_sentence(edit poem, 4, edit rng)
   expect verdict.judge(poem, 0) == :whole
   expect poem.place(4, word("could")) and poem == original
@@ -67,7 +67,7 @@ test "the muse draws just as it would from the tray's suggestions, whichever pla
   for _ in 0..2 { finish_sentence(edit poem, poem.slots.size, edit rng) }
   if seed % 2 == 0 { poem.toggle_stop(poem.slots.size - 1) }
   for at, is_gap in gaps {
-    if is_gap { poem.lift(at) }
+    if is_gap { poem.take_out(at) }
   }
 
   at = rng.below(poem.slots.size + 1)

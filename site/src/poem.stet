@@ -106,7 +106,7 @@ pub fn Poem.place(edit self, at: Int, word: Word) -> Bool {
 }
 
 // Leaves a gap where the word was, unless no word comes after it.
-pub fn Poem.lift(edit self, at: Int) {
+pub fn Poem.take_out(edit self, at: Int) {
   claim @word_at(at) is none
   claim keeps_other_words(old self, self, at)
   claim if not (0 <= at < old @slots.size) { identical(self, old self) }
@@ -158,7 +158,7 @@ pub fn Poem.moved_to(self, take source: Source) -> Poem {
   claim every at in 0..result.slots.size - 1 { result.spacing(at) == @spacing(at) }
 
   var kept = copy self
-  for at in @misfits(source) { kept.lift(at) }
+  for at in @misfits(source) { kept.take_out(at) }
   Poem { source, slots: kept.slots }
 }
 

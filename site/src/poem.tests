@@ -14,13 +14,13 @@ test "a word of the wrong length is refused" {
   expect shown(poem) == "how I wish a"
 }
 
-test "lifting a word leaves a gap, and gaps at the end go" {
+test "taking out a word leaves a gap, and gaps at the end go" {
   var poem = poem_of("how I wish. I could")
-  poem.lift(2)
-  poem.lift(3)
+  poem.take_out(2)
+  poem.take_out(3)
   expect shown(poem) == "how I x. x could"
   expect poem.word_count() == 3
-  poem.lift(4)
+  poem.take_out(4)
   expect shown(poem) == "how I"
 }
 

@@ -2,7 +2,7 @@
 import ./grammar
 import ./kinds { Use }
 import ./lexicon { Shelf }
-import ./lookahead { Frame, can_finish, finishes, fits, look_ahead }
+import ./lookahead { Frame, allows_all, can_finish, finishes, look_ahead }
 import ./poem { Poem, keeps_marks, keeps_spacing, keeps_stops, same_sentence }
 import ./verdict { has_ending, is_whole }
 import ./words { Kind, Letters, Word }
@@ -133,7 +133,7 @@ pub fn read_sentence(edit poem: Poem, start: Int) {
     :sentence(words) => {
       prove if could_be_whole(before, start) { words.size == frame.placed.size }
       take_readings(edit poem, start, frame, lexicon.shelves, words)
-      proof taken_readings_fit(before, poem, start, frame, lexicon.shelves, words)
+      proof taken_readings_finish(before, poem, start, frame, lexicon.shelves, words)
       proof taken_whole(before, poem, start, frame, words)
     }
     :dead_end(_, words) => take_readings(edit poem, start, frame, lexicon.shelves, words)
@@ -199,7 +199,7 @@ proof fn taken_whole(before: Poem, after: Poem, start: Int, frame: Frame, words:
 }
 
 fn take_readings(edit poem: Poem, start: Int, frame: Frame, shelves: [Shelf], words: [Word]) {
-  proved require is_open(frame, poem, start) and fits(frame, shelves, words)
+  proved require is_open(frame, poem, start) and allows_all(frame, shelves, words)
   claim only_rereads(old poem, poem)
   claim has_taken(old poem, poem, start, words, words.size)
 
@@ -222,7 +222,7 @@ spec fn has_taken(before: Poem, after: Poem, start: Int, words: [Word], count: I
   }
 }
 
-proof fn taken_readings_fit(
+proof fn taken_readings_finish(
   before: Poem,
   after: Poem,
   start: Int,
@@ -230,7 +230,7 @@ proof fn taken_readings_fit(
   shelves: [Shelf],
   words: [Word],
 ) {
-  require is_open(frame, before, start) and fits(frame, shelves, words)
+  require is_open(frame, before, start) and allows_all(frame, shelves, words)
   require only_rereads(before, after) and has_taken(before, after, start, words, words.size)
   claim if finishes(frame, shelves, words) { can_finish(after.frame(start), shelves) }
 

@@ -13,7 +13,7 @@ fn unread(text: Str) -> Poem {
   }
 
   for at, part in parts {
-    if part.starts_with("_") { poem.lift(at) }
+    if part.starts_with("_") { poem.take_out(at) }
   }
 
   if text.ends_with(".") { poem.toggle_stop(parts.size - 1) }

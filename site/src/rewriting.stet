@@ -1,7 +1,7 @@
 // Turns the text in the box into the poem.
 import ./kinds
 import ./lexicon
-import ./manuscript { Place, is_usable }
+import ./manuscript { Piece, is_usable }
 import ./poem { Poem, Slot }
 import ./reading
 import ./verse
@@ -16,7 +16,7 @@ pub fn rewritten(poem: Poem, text: Str) -> Poem {
 
   // Any other has each word, gap, mark and break in the place where the box showed it.
   claim if is_usable(given, poem.source) and given != manuscript.read(verse.text(poem)) {
-    has_places(result, given.places)
+    has_pieces(result, given.pieces)
   }
 
   claim result == poem or every at: Int {
@@ -28,7 +28,7 @@ pub fn rewritten(poem: Poem, text: Str) -> Poem {
     return poem
   }
 
-  unread = laid_out(poem, found.places)
+  unread = laid_out(poem, found.pieces)
   read = with_changes_read(poem, unread)
   prove every at: Int {
     if read.word_at(at) is some(word) { is_settled(poem.word_at(at), word) }
@@ -41,29 +41,29 @@ pub fn rewritten(poem: Poem, text: Str) -> Poem {
   read
 }
 
-spec fn has_places(poem: Poem, places: [Place]) -> Bool {
-  poem.slots.size == places.size and every at, place in places {
-    poem.mark(at) == place.mark
-      and poem.spacing(at) == place.spacing
+spec fn has_pieces(poem: Poem, pieces: [Piece]) -> Bool {
+  poem.slots.size == pieces.size and every at, piece in pieces {
+    poem.mark(at) == piece.mark
+      and poem.spacing(at) == piece.spacing
       and if poem.word_at(at) is some(word) {
-        word.text == place.text and word.is_as_written
+        word.text == piece.text and word.is_as_written
       } else {
-        place.text.is_empty()
+        piece.text.is_empty()
       }
   }
 }
 
-// The poem of these places, before any sentence is read.
-fn laid_out(poem: Poem, places: [Place]) -> Poem {
-  proved require every at, place in places { place.fits(poem.source, at) }
-  claim result.source == poem.source and has_places(result, places)
+// The poem of these pieces, before any sentence is read.
+fn laid_out(poem: Poem, pieces: [Piece]) -> Poem {
+  proved require every at, piece in pieces { piece.fits(poem.source, at) }
+  claim result.source == poem.source and has_pieces(result, pieces)
   claim every at: Int {
     if result.word_at(at) is some(word) { is_carried_over(poem.word_at(at), word) }
   }
 
   Poem.from_slots(
     poem.source,
-    List.filled_by(places.size, at => slot_for(places[at], poem.word_at(at))),
+    List.filled_by(pieces.size, at => slot_for(pieces[at], poem.word_at(at))),
   )
 }
 
@@ -109,9 +109,9 @@ fn with_changes_read(before: Poem, unread: Poem) -> Poem {
   read
 }
 
-fn slot_for(place: Place, was: Word?) -> Slot {
-  word = Letters.of(place.text).map(text => word_for(text, was))
-  Slot(word, mark: place.mark, spacing: place.spacing)
+fn slot_for(piece: Piece, was: Word?) -> Slot {
+  word = Letters.of(piece.text).map(text => word_for(text, was))
+  Slot(word, mark: piece.mark, spacing: piece.spacing)
 }
 
 // A word stays in its place, and keeps its reading, whatever its capitals.

@@ -20,7 +20,7 @@ test "editing text from the box with blocks adds no capital, comma, exclamation 
     (3, :choose(word("O")), "How I alas, O\ncomet"),
     (2, :toggle_stop, "How I alas. O\ncomet"),
     (2, :toggle_stop, "How I alas O\ncomet"),
-    (3, :lift, "How I alas _\ncomet"),
+    (3, :take_out, "How I alas _\ncomet"),
     (4, :punctuate(:closing_question), "How I alas _\ncomet?"),
     (5, :choose(word("hesitated")), "How I alas _\ncomet?\nHesitated"),
   ] {
@@ -30,7 +30,7 @@ test "editing text from the box with blocks adds no capital, comma, exclamation 
 }
 
 test "blocks carry on the box's last line, and no break is left after the last word" {
-  poem = changes.apply(rewritten(Poem(:pi), "Now I sing.\n\nI"), 3, :lift)
+  poem = changes.apply(rewritten(Poem(:pi), "Now I sing.\n\nI"), 3, :take_out)
   expect verse.text(changes.apply(poem, 3, :choose(word("a")))) == "Now I sing. A"
 }
 
@@ -117,6 +117,6 @@ test "no new sentence is left with a cross that another reading would spare it" 
 
 test "the page's own marks, capitals and lines don't stop a poem's own text from changing nothing" {
   var poem = poem_of("yes I wish. O river hesitated. go")
-  poem.lift(each(1, 2, 4))
+  poem.take_out(each(1, 2, 4))
   expect rewritten(poem, each(verse.text(poem), " {verse.text(poem)}\n_")) == poem
 }

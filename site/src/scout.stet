@@ -4,7 +4,7 @@
 import ./digits { max_words }
 import ./grammar { State, follow, state_after }
 import ./lexicon { Shelf }
-import ./lookahead { Frame, allows, can_finish, finishes, fits }
+import ./lookahead { Frame, allows, allows_all, can_finish, finishes }
 import ./words { Word }
 
 // `frame` is the sentence before any of its gaps were filled.
@@ -142,7 +142,7 @@ proof fn trying_a_word(frame: Frame, now: Frame, shelves: [Shelf], beginning: [W
 }
 
 proof fn ends_are_real(frame: Frame, tried: Frame, shelves: [Shelf], words: [Word]) {
-  require have_same_rest(frame, tried, words.size) and fits(tried, shelves, words)
+  require have_same_rest(frame, tried, words.size) and allows_all(tried, shelves, words)
   decreases frame.lengths.size - words.size
   claim if state_after(words) is some(state) and leads_to_end(frame, shelves, words.size, state) {
     can_finish(tried, shelves)

@@ -153,7 +153,7 @@ test "a poem of any shape is printed on one sheet" {
   var poem = poem_of_letters("no", count, source: all_zeros)
   for at in 0..count - 1 {
     if (at + 1) % sentence == 0 { poem.toggle_stop(at) }
-    if has_gaps { poem.lift(at) }
+    if has_gaps { poem.take_out(at) }
   }
 
   expect_one_sheet(poem, each(letter_paper, a4_paper))

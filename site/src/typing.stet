@@ -98,7 +98,7 @@ pub view WordField() {
 
         // A key that's held down to clear the field mustn't go on to eat the poem.
         if event.key == "Backspace" and @typed.text().is_empty() and not event.repeat {
-          desk.lift()
+          desk.take_out()
         }
       }
     />

@@ -9,7 +9,7 @@ expect stuck_places(poem_of("the I wish. I dance. beautiful of")) == [1, 6]
 
 test "a sentence with a gap isn't whole until it's filled" {
   var poem = poem_of("how I wish.")
-  poem.lift(1)
+  poem.take_out(1)
   expect judge(poem, 0) == :unfinished
   expect with_ending(poem, 0, 0) == poem_of("how I wish.")
 }
@@ -23,6 +23,6 @@ test "a word of one's own is a dead end unless its sentence can be finished" {
 
 test "the ending that's foreseen for a swap fills the gaps, and leaves the next sentence alone" {
   var poem = poem_of("how I wish. I dance")
-  poem.lift(1)
+  poem.take_out(1)
   expect foresee(copy poem, 0, word("now")) == poem_of("now I wish. I dance")
 }

@@ -7,6 +7,6 @@ expect lines(poem_of("and O rain")) == ["And, O, rain"]
 
 test "a gap keeps its length" {
   var poem = poem_of("how I wish I could")
-  poem.lift(2)
+  poem.take_out(2)
   expect lines(poem) == ["How I ____ I could"]
 }
