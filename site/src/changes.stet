@@ -22,18 +22,105 @@ pub type Change =
   | rewrite(Text)
   | redate(Birthdays)
 
-// Returns the poem as it is after a change at one of its places.
+// Returns the poem as it is after a change at one of its places. Its claims say first what every
+// change keeps, and then what each one does, in the order of `Change`.
 pub fn apply(poem: Poem, at: Int, change: Change) -> Poem {
   require change is not :surprise(_) or 0 <= at <= poem.slots.size
 
-  // Only new dates change the digits, and a poem on pi stays on pi.
+  // Every change keeps the digits, unless it gives new dates. A poem on pi stays on pi.
   claim if change is :redate(birthdays) and poem.source is not :pi {
     result.source == Source.birthdays(birthdays)
   } else {
     result.source == poem.source
   }
 
-  // They take out just the words that don't fit, and the rest stay as they were, in their places.
+  // Every change keeps each word that it isn't aimed at in its place, and so on its digit. Unless
+  // the word may be reread, it keeps its kind and its article too.
+  claim every other: Int {
+    if poem.word_at(other) is some(word) and not is_aimed_at(change, at, other) {
+      is_spelled(result, other, word) and (kinds.may_reread(word) or result.word_at(other) == word)
+    }
+  }
+
+  // Every change keeps the gaps that it isn't aimed at, unless it's a surprise.
+  claim change is :surprise(_) | :rewrite(_) | :redate(_) or every other: Int {
+    other == at or (result.word_at(other) is none) == (poem.word_at(other) is none)
+  }
+
+  // Every change but a new text keeps each line break, while there's a word after it.
+  claim change is :rewrite(_)
+    or every other in 0..result.slots.size - 1 { result.spacing(other) == poem.spacing(other) }
+
+  // Choosing or typing a word places it if it fits, and changes no mark. Only typing may reread
+  // another word.
+  claim if change is :choose(word) | :type_in(word) {
+    keeps_marks(poem, result)
+      and keeps_stops(poem, result)
+      and (change is :type_in(_) or keeps_other_words(poem, result, at))
+      and if can_place(poem, at, word) { result.word_at(at) == word } else { result == poem }
+  }
+
+  // Either way, the tray's promise still holds once its word is taken.
+  claim if change is :choose(word) | :type_in(word) and verdict.can_suggest(poem, at, word) {
+    verdict.has_ending(result, at)
+  }
+
+  // Giving a word a kind makes that its writer's own, and changes no other word and no mark.
+  claim if change is :give_kind(kind) {
+    keeps_other_words(poem, result, at)
+      and keeps_marks(poem, result)
+      and keeps_stops(poem, result)
+      and if poem.word_at(at) is some(word) {
+        result.word_at(at) == (Word { ..word, kind, origin: :given })
+      }
+  }
+
+  // Taking a word out changes no other word, and no mark of a place that's left.
+  claim if change is :take_out {
+    result.word_at(at) is none
+      and keeps_other_words(poem, result, at)
+      and every other in 0..result.slots.size {
+        result.mark(other) == poem.mark(other) and result.has_stop(other) == poem.has_stop(other)
+      }
+  }
+
+  // *Full stop* removes a mark that ends a sentence, or else puts a full stop.
+  claim if change is :toggle_stop and 0 <= at < poem.slots.size {
+    if poem.has_stop(at) { result.mark(at) is none } else { result.mark(at) is some(:full_stop) }
+  }
+
+  // It changes no other mark, and so the end of no other sentence.
+  claim if change is :toggle_stop {
+    keeps_other_marks(poem, result, at) and every other in 0..poem.slots.size {
+      result.has_stop(other) == (poem.has_stop(other) != (other == at))
+    }
+  }
+
+  // A typed mark replaces the one that's there, and no other.
+  claim if change is :punctuate(mark) {
+    keeps_other_marks(poem, result, at) and if 0 <= at < poem.slots.size { result.mark(at) == mark }
+  }
+
+  // A surprise makes its sentence whole, if there's a way to.
+  claim if change is :surprise(_) and verdict.has_ending(poem, at) {
+    verdict.is_whole(result, poem.sentence_start(at))
+  }
+
+  // It only adds words, and changes no mark but the one that ends that sentence.
+  claim if change is :surprise(_) {
+    only_adds_words(poem, result) and every other: Int {
+      other == result.sentence_limit(poem.sentence_start(at)) - 1
+        or (result.has_stop(other) == poem.has_stop(other)
+          and result.mark(other) == poem.mark(other))
+    }
+  }
+
+  // A new text does just what `rewritten` claims.
+  claim if change is :rewrite(text) and rewriting.rewritten(poem, text) returns same {
+    result == same
+  }
+
+  // New dates take out just the words that don't fit them, and the rest stay as they were.
   claim if change is :redate(_) {
     every other: Int {
       if poem.word_at(other) is some(word) and word.text.size == result.source.letters(other) {
@@ -44,91 +131,10 @@ pub fn apply(poem: Poem, at: Int, change: Change) -> Poem {
     }
   }
 
-  claim if change is :redate(_) and result.source == poem.source { result == poem }
-
-  // The box replaces the whole poem, and has shown each word with its digit.
-  claim change is :rewrite(_) | :redate(_) or shifts_no_word(poem, result, at)
-  claim if change is :rewrite(text) and rewriting.rewritten(poem, text) returns same {
-    result == same
-  }
-
-  // Apart from that, only a surprise puts words where it wasn't aimed.
-  claim change is :surprise(_) | :rewrite(_) | :redate(_) or every other: Int {
-    other == at or (result.word_at(other) is none) == (poem.word_at(other) is none)
-  }
-
-  // And each does what it's for.
-  claim if change is :choose(word) | :type_in(word) {
-    keeps_stops(poem, result)
-      and if can_place(poem, at, word) { result.word_at(at) == word } else { result == poem }
-  }
-
-  // The tray's promise still holds once its word is taken.
-  claim if change is :choose(word) | :type_in(word) and verdict.can_suggest(poem, at, word) {
-    verdict.has_ending(result, at)
-  }
-
-  // A word whose writer has given its kind or its article stays just as it is, until a change is
-  // aimed at that word.
-  claim every other: Int {
-    if poem.word_at(other) is some(word)
-        and not kinds.may_reread(word)
-        and change is not :rewrite(_) | :redate(_)
-        and (other != at or change is :toggle_stop | :punctuate(_) | :surprise(_)) {
-      result.word_at(other) == word
-    }
-  }
-
-  claim if change is :give_kind(kind) and poem.word_at(at) is some(word) {
-    result.word_at(at) == (Word { ..word, kind, origin: :given }) and keeps_stops(poem, result)
-  }
-
-  // Only typing and full stops give another word a new meaning.
-  claim if change is :choose(_) | :give_kind(_) | :take_out { keeps_other_words(poem, result, at) }
-  claim if change is :surprise(_) {
-    only_adds_words(poem, result) and every other: Int {
-      other == result.sentence_limit(poem.sentence_start(at)) - 1
-        or (result.has_stop(other) == poem.has_stop(other)
-          and result.mark(other) == poem.mark(other))
-    }
-  }
-
-  claim if change is :take_out {
-    result.word_at(at) is none
-      and every other in 0..result.slots.size { result.has_stop(other) == poem.has_stop(other) }
-  }
-
-  claim if change is :toggle_stop {
-    every other in 0..poem.slots.size {
-      result.has_stop(other) == (poem.has_stop(other) != (other == at))
-    }
-  }
-
-  // A mark stays in its place until it's replaced, or there's no word left at it or after it.
-  claim if change is :choose(_) | :type_in(_) | :give_kind(_) { keeps_marks(poem, result) }
-  claim if change is :take_out | :toggle_stop | :punctuate(_) | :redate(_) {
-    every other in 0..result.slots.size {
-      result.mark(other) == poem.mark(other)
-        or (other == at and change is not :take_out | :redate(_))
-    }
-  }
-
-  // So does a line break, while there's a word after it.
-  claim change is :rewrite(_)
-    or every other in 0..result.slots.size - 1 { result.spacing(other) == poem.spacing(other) }
-
-  claim if change is :punctuate(mark) and 0 <= at < poem.slots.size { result.mark(at) == mark }
-  claim if change is :toggle_stop and 0 <= at < poem.slots.size {
-    if poem.has_stop(at) { result.mark(at) is none } else { result.mark(at) is some(:full_stop) }
-  }
-
-  claim if change is :surprise(_) and verdict.has_ending(poem, at) {
-    verdict.is_whole(result, poem.sentence_start(at))
-  }
-
-  claim if change is :toggle_stop | :punctuate(_) | :surprise(_)
-      and poem.word_at(at) is some(word) {
-    is_spelled(result, at, word)
+  // They change no mark of a place that's left, and the poem's own dates change nothing.
+  claim if change is :redate(_) {
+    (result.source != poem.source or result == poem)
+      and every other in 0..result.slots.size { result.mark(other) == poem.mark(other) }
   }
 
   var changed = copy poem
@@ -169,11 +175,15 @@ spec fn can_place(poem: Poem, at: Int, word: Word) -> Bool {
   0 <= at <= poem.slots.size and at < max_words and word.text.size == poem.source.letters(at)
 }
 
-// Every word, but for the one at `at`, is still in its place and on the same digit.
-spec fn shifts_no_word(before: Poem, after: Poem, at: Int) -> Bool {
-  after.source == before.source and every other: Int {
-    if other != at and before.word_at(other) is some(word) { is_spelled(after, other, word) }
-  }
+// Whether a change at `at` is meant to replace or remove the word at `other`. The box and the form
+// for dates may do that to any word, so each shows the writer what will happen first.
+spec fn is_aimed_at(change: Change, at: Int, other: Int) -> Bool {
+  change is :rewrite(_) | :redate(_)
+    or (other == at and change is :choose(_) | :type_in(_) | :give_kind(_) | :take_out)
+}
+
+spec fn keeps_other_marks(before: Poem, after: Poem, at: Int) -> Bool {
+  every other in 0..after.slots.size { other == at or after.mark(other) == before.mark(other) }
 }
 
 // Rereading may change a word's part of speech, and so its capitals, but never its letters.
