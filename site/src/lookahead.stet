@@ -37,6 +37,7 @@ pub spec fn allows(frame: Frame, shelves: [Shelf], at: Int, word: Word) -> Bool 
     }
 }
 
+// Whether the words could stand at the frame's first places, whatever the grammar says of them.
 pub spec fn allows_all(frame: Frame, shelves: [Shelf], words: [Word]) -> Bool {
   words.size <= frame.lengths.size
     and every at in 0..words.size { allows(frame, shelves, at, words[at]) }
@@ -99,6 +100,11 @@ pub fn look_ahead(frame: Frame, shelves: [Shelf], variety: Size = 0) -> Outlook 
   :dead_end(frame.lengths.size - 1, routes[0].words)
 }
 
+// Each place starts this much further along a shelf than the one before, so that an ending seldom
+// has the same word twice, or words that are neighbors in the list. Any word of a shelf would do as
+// well for the grammar.
+const shelf_stride = 7
+
 // One word of each kind that could stand at this place.
 pub fn choices(frame: Frame, shelves: [Shelf], at: Size, variety: Size) -> List<Word> {
   require at < frame.lengths.size
@@ -117,7 +123,7 @@ pub fn choices(frame: Frame, shelves: [Shelf], at: Size, variety: Size) -> List<
 
   shelves
     .filter(shelf => shelf.length == length)
-    .map(shelf => shelf.words[(variety + at * 7) % shelf.words.size])
+    .map(shelf => shelf.words[(variety + at * shelf_stride) % shelf.words.size])
 }
 
 // Adds a word to each route in every way. Routes that reach the same state have the same future,

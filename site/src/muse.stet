@@ -1,4 +1,5 @@
-// Writes the rest of a sentence by taking the tray's own advice at random.
+// Writes the rest of a sentence at random. It asks a scout for each word, which offers what the
+// tray would suggest, and is quicker over many gaps.
 import random { Rng }
 import ./lexicon
 import ./poem { Poem, keeps_marks, keeps_spacing, keeps_stops, only_adds_words, same_sentence }

@@ -1,5 +1,4 @@
-// All of someone's poems. Each keeps the digits that it was begun on, so choosing other digits
-// starts a new poem, and never moves words onto them.
+// All of someone's poems, each with its own digits, and the ways that saving may change them.
 import json { Json, RawJson }
 import ./lexicon
 import ./poem { Poem, keeps_stops }

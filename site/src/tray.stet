@@ -98,10 +98,15 @@ fn mixed(take offered: List<Word>) -> List<Word> {
   offered
 }
 
+// These are rough, and in letters. They're how much a line of the tray holds in a wide window, and
+// how much a block takes besides its word, for its padding and the gap after it.
+const line_width = 64
+const block_margin = 3
+
 // At first a row shows about as many words as fill its lines. Opened, it has them all, in order.
 view Row(title: Str, offered: [Word], lines: Int, is_dead_end: Bool = false) {
   var is_open = false
-  live room = lines * 64 / ((offered.first()?.text.size else 1) + 3)
+  live room = lines * line_width / ((offered.first()?.text.size else 1) + block_margin)
   live shown = if @is_open or offered.size <= @room + 1 {
     offered.sorted_by(word => word.text.lower_ascii())
   } else {
