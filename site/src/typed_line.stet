@@ -3,14 +3,20 @@ import ./marks { Mark }
 
 const separators = ascii_set(" ,;:.!?")
 
+// A line moves between its states by these methods:
+//
+//   send       Enter is pressed            typing or waiting -> sent
+//   hold       the word is refused         typing or sent -> waiting
+//   pass_word  a word is placed or chosen  waiting -> typing, and sent -> typing at the line's end
+//   retype     the text is edited          waiting -> typing, if `ends_wait` says so
+//   clear      Escape is pressed           any -> typing, with nothing typed
 type State =
-  // Each word is tried as soon as a space or a mark ends it. `hold` moves this to `waiting`.
+  // Each word is tried as soon as a space or a mark ends it.
   | typing(Text)
-  // Enter has been pressed, so the last word is tried too. This lasts until a word is held, or
-  // until there are none left.
+  // The last word is tried too, though nothing ends it. There's always some text left to try.
   | sent(Text)
-  // `word` was refused, or is what has been made of it since. No word is tried, or the rest would
-  // take its digit. `retype`, `send`, `pass_word` and `clear` are the ways out.
+  // `word` was refused, or is what has been made of it since. No word is tried, or the rest of the
+  // line would take its digit.
   | waiting(word: Text, rest: Text)
 
 pub type TypedLine {
@@ -119,8 +125,8 @@ fn ends_wait(change: Edit, word: Str) -> Bool {
   // There's no line left to hold back.
   if word == change.text or change.text.is_blank() { return true }
 
-  // What a deletion leaves isn't a replacement, even if it would fit. Nor is a word that the writer
-  // has only typed further along from.
+  // What a deletion leaves isn't a replacement, even if it would fit. Typing further along the line
+  // doesn't make it one.
   if change.inserted.is_empty() or change.at > word.size { return false }
 
   // A replacement is ready once it no longer runs into the next word.

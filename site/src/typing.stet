@@ -20,11 +20,12 @@ pub live entered: Entry? = if @first_word.is_empty() or desk.is_full {
 
 pub live complaint: Text? = match @entered {
   some(:not_letters) => "A word can only have the letters A to Z."
-  some(:wrong_length(count))
-    if @typed.is_waiting() or @letters is some(letters) and count > letters =>
-      "“{@first_word}” has {count.with_noun("letter", "letters")}, so it doesn't fit here."
+  some(:wrong_length(count)) if @typed.is_waiting() or is_too_long(count) =>
+    "“{@first_word}” has {count.with_noun("letter", "letters")}, so it doesn't fit here."
   else => none
 }
+
+fn is_too_long(count: Int) -> Bool { @letters is some(letters) and count > letters }
 
 pub fn switch_article() {
   desk.consider(none)
