@@ -1,7 +1,7 @@
 import test_tabs { BrowserTab, css, open_tab }
 import ./digits { Source, max_words }
 import ./helpers { born_on, poem_of_letters }
-import ./page_helpers { field, open_muted, open_on, select }
+import ./page_helpers { choose, crosses, field, open_muted, open_on, select }
 
 with test_tabs
 
@@ -14,6 +14,16 @@ test "the page opens on HOW I WISH, and a suggested word carries it on" {
   expect tab.texts(css(".current .digit")) == ["5"]
   expect tab.texts(css(".tray h3"))[..2] == ["Nouns", "Adjectives"]
   expect tab.texts(css(".choice")).all(text => text.size == 5)
+}
+
+test "the example in README.md runs as shown" {
+  tab = open_muted()
+  choose(tab, "I")
+  tab.type(field, "could calculate pi. rivers dream.")
+  expect crosses(tab) == 0 and tab.is_enabled("Print")
+  tab.set_printing(true)
+  expect tab.is_visible(css("#spiral"))
+  expect tab.texts(css(".verse p")) == ["How I wish I could calculate pi!", "Rivers dream."]
 }
 
 test "the sound stays off once it's been turned off" {

@@ -1,7 +1,7 @@
 // A poem is a row of slots, one for each place along the digits. The edits here change what's in a
-// slot, and never add or remove one in the middle, so none shifts a word onto another digit. The box
-// may move words, since it builds a whole new row with `from_slots`, and so it shows their digits
-// first.
+// slot, and never add or remove one in the middle, so none shifts a word onto another digit. The
+// box may move words, since it builds a whole new row with `from_slots`, and so it shows their
+// digits first.
 import json { Json }
 import ./digits { Source, max_words }
 import ./lookahead { Frame }
